@@ -1,0 +1,68 @@
+// What the two gauges reported, and which report counts for each day.
+import time { Date }
+import ./units { Depth, Mm }
+
+// One day's totals as they were supplied, which may be nonsense such as -999.
+pub data Report { main: Mm?, backup: Mm? }
+
+// A date that isn't in the map has no reading from either gauge.
+pub type Readings = Map<Date, Report>
+
+// The reading that counts. A missing one holds no depth, so it can't be mistaken for 0 mm.
+pub type Rain = main(Depth) | backup(Depth) | missing
+
+pub fn Rain.depth(self) -> Depth? {
+  match self {
+    :main(depth) | :backup(depth) => depth
+    :missing => none
+  }
+}
+
+spec fn is_valid(reading: Mm?, max_daily: Depth) -> Bool {
+  reading is some(mm) and 0 <= mm <= max_daily
+}
+
+pub fn Report.rain(self, max_daily: Depth) -> Rain {
+  claim match result {
+    :main(depth) => is_valid(@main, max_daily) and @main == depth
+    :backup(depth) =>
+      not is_valid(@main, max_daily) and is_valid(@backup, max_daily) and @backup == depth
+    :missing => not is_valid(@main, max_daily) and not is_valid(@backup, max_daily)
+  }
+
+  if @main is some(mm) and 0 <= mm <= max_daily { return :main(mm) }
+  if @backup is some(mm) and 0 <= mm <= max_daily { return :backup(mm) }
+  :missing
+}
+
+// Nobody can move a day's rain by tampering with the backup gauge while the main one works.
+pub proof fn backup_cannot_override(a: Report, b: Report, max_daily: Depth) {
+  require a.main == b.main, is_valid(a.main, max_daily)
+  claim a.rain(max_daily) == b.rain(max_daily)
+}
+
+pub data Day { date: Date, rain: Rain }
+
+pub fn rain_on(readings: Readings, date: Date, max_daily: Depth) -> Rain {
+  claim result == if readings.get(date) is some(report) { report.rain(max_daily) } else { :missing }
+
+  supplied = readings.get(date) else return :missing
+  supplied.rain(max_daily)
+}
+
+// Returns `count` days in a row from day number `first`, including those that nobody reported.
+pub fn days_from(readings: Readings, first: Int, count: Size, max_daily: Depth) -> List<Day> {
+  claim result.size == count
+  claim every at, day in result { day.date.day_number() == first + at }
+  claim every day in result { day.rain == rain_on(readings, day.date, max_daily) }
+
+  List.filled_by(count, at => {
+    date = Date.from_day_number(first + at)
+    Day { date, rain: rain_on(readings, date, max_daily) }
+  })
+}
+
+// The rain that is known to have fallen. More may have, if any of the days is missing.
+pub fn measured_rain(days: [Day]) -> Mm {
+  days.filter_map(day => day.rain.depth()).sum(depth => Mm(depth))
+}
