@@ -1,6 +1,6 @@
 // What the two gauges reported, and which report counts for each day.
 import time { Date }
-import ./units { Depth, Mm }
+import ./units { Depth, Mm, TotalDepth }
 
 // One day's totals as they were supplied, which may be nonsense such as -999.
 pub data Report { main: Mm?, backup: Mm? }
@@ -62,7 +62,22 @@ pub fn days_from(readings: Readings, first: Int, count: Size, max_daily: Depth) 
   })
 }
 
+pub spec fn hundredths_measured(days: [Day]) -> Int {
+  days.sum(day => if day.rain is :main(depth) | :backup(depth) { depth.units } else { 0 })
+}
+
 // The rain that is known to have fallen. More may have, if any of the days is missing.
-pub fn measured_rain(days: [Day]) -> Mm {
-  days.filter_map(day => day.rain.depth()).sum(depth => Mm(depth))
+pub fn measured_rain(days: [Day]) -> TotalDepth {
+  claim result.units == hundredths_measured(days)
+
+  var total: Mm = 0
+  for day in days {
+    if day.rain.depth() is some(depth) { total += depth }
+  }
+
+  total
+}
+
+pub fn missing_dates(days: [Day]) -> List<Date> {
+  days.filter(day => day.rain is :missing).map(day => day.date)
 }

@@ -1,0 +1,64 @@
+// Finds the day that the crop's first phase starts.
+import time { Date }
+import ./gauges { Day, measured_rain }
+import ./units { DayCount, Depth }
+
+// Sowing rain is at least `rain_mm` within `within_days` days in a row. Only rain from `opens` to
+// `closes`, both included, counts toward it.
+pub data SowingRule { opens: Date, closes: Date, rain_mm: Depth, within_days: DayCount }
+  where 0 <= closes.day_number() - opens.day_number() < 1000, "must be open for 1 to 1000 days",
+    rain_mm > 0, "must have rain_mm above 0"
+
+pub fn SowingRule.window_days(self) -> DayCount { @closes.day_number() - @opens.day_number() + 1 }
+
+pub data Sowing {
+  // The phases start on the day after this.
+  date: Date,
+  // The days that made up the sowing rain. It's none if the window closed without any.
+  rain: List<Day>?,
+  // Days before `date` with no reading. Had it rained on them, the phases might have started
+  // sooner.
+  missing: List<Date>,
+}
+
+// The days that count toward sowing rain on the day at position `last`.
+fn SowingRule.days_up_to(self, window: [Day], last: Size) -> [Day] {
+  window[max(last + 1 - @within_days, 0)..last + 1]
+}
+
+spec fn SowingRule.is_met(self, window: [Day], at: Int) -> Bool {
+  0 <= at < window.size
+    and gauges.hundredths_measured(window[..at + 1].last_items(@within_days)) >= @rain_mm.units
+}
+
+fn SowingRule.has_enough(self, window: [Day], at: Size) -> Bool {
+  require at < window.size
+  claim result == @is_met(window, at)
+
+  measured_rain(@days_up_to(window, at)) >= @rain_mm
+}
+
+fn SowingRule.first_day_met(self, window: [Day]) -> Size? {
+  claim if result is some(at) { @is_met(window, at) }
+  claim every earlier in 0..(result else window.size) { not @is_met(window, earlier) }
+
+  for at in 0..window.size {
+    invariant every earlier in 0..at { not @is_met(window, earlier) }
+
+    if @has_enough(window, at) { return at }
+  }
+
+  none
+}
+
+pub fn SowingRule.find(self, window: [Day]) -> Sowing {
+  require not window.is_empty()
+
+  met = @first_day_met(window)
+  sown = met else (window.size - 1)
+  Sowing {
+    date: window[sown].date,
+    rain: met.map(at => copy @days_up_to(window, at)),
+    missing: gauges.missing_dates(window[..sown]),
+  }
+}
