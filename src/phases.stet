@@ -1,0 +1,80 @@
+// One growth phase: its three covers, and its cap.
+import ./downpours { DownpourCover }
+import ./dry_spells { DrySpellCover }
+import ./events { Event, are_apart }
+import ./gauges { Day }
+import ./shortfall { Shortfall, ShortfallCover }
+import ./units { Amount, DayCount, Depth, Rate, Rupees }
+
+pub data Phase {
+  name: Text,
+  days: DayCount,
+  cap_per_ha: Rate,
+  shortfall: ShortfallCover? = none,
+  dry_spell: DrySpellCover? = none,
+  downpour: DownpourCover? = none,
+} where (downpour?.over_days else 1) <= days, "must last at least its downpour's over_days"
+
+pub data PhaseStatement {
+  name: Text,
+  days: List<Day>,
+  shortfall: Shortfall?,  // It's none if the phase has no such cover.
+  dry_spells: List<Event>,
+  downpours: List<Event>,
+  due_per_ha: Amount,  // This is before the cap.
+  paid_per_ha: Rate,
+}
+
+pub spec fn PhaseStatement.paise_cited(self) -> Int {
+  (if @shortfall is some(found) { found.due_per_ha.units } else { 0 })
+    + @dry_spells.sum(spell => spell.due_per_ha.units)
+    + @downpours.sum(burst => burst.due_per_ha.units)
+}
+
+// Each event is made of this phase's days, and no day is paid twice on one scale.
+pub spec fn PhaseStatement.cites_own_days(self) -> Bool {
+  (every spell in @dry_spells { spell.cites(@days) })
+    and (every burst in @downpours { burst.cites(@days) })
+    and are_apart(@dry_spells)
+    and are_apart(@downpours)
+}
+
+pub spec fn PhaseStatement.counts_no_gap_as_dry(self, dry_below: Depth) -> Bool {
+  gaps = @days.count(day => day.rain is :missing)
+  (every spell in @dry_spells {
+    every day in spell.days { day.rain is not :missing }
+  })
+    and (if @shortfall is some(found) {
+      found.credited_mm.units >= gaps * dry_below.units
+    } else {
+      true
+    })
+}
+
+pub fn Phase.assess(self, days: [Day], dry_below: Depth) -> PhaseStatement {
+  require days.size == @days
+  claim result.days == days
+  claim result.paid_per_ha.units == min(result.paise_cited(), @cap_per_ha.units)
+  claim result.cites_own_days()
+  claim result.counts_no_gap_as_dry(dry_below)
+
+  short = @shortfall.map(cover => cover.assess(days, dry_below))
+  spells = @dry_spell.map(cover => cover.assess(days, dry_below)) else []
+  bursts = @downpour.map(cover => cover.assess(days)) else []
+  due_per_ha = (short?.due_per_ha else 0) + total_due(spells) + total_due(bursts)
+  PhaseStatement {
+    name: @name,
+    days,
+    shortfall: short,
+    dry_spells: spells,
+    downpours: bursts,
+    due_per_ha,
+    paid_per_ha: min(due_per_ha, @cap_per_ha),
+  }
+}
+
+fn total_due(found: [Event]) -> Rupees {
+  claim result.units == found.sum(event => event.due_per_ha.units)
+
+  found.sum(event => Rupees(event.due_per_ha))
+}
