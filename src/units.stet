@@ -20,3 +20,6 @@ pub type Amount = Rupees where it >= 0
 
 // An amount for each hectare that a policy names.
 pub type Rate = Rupees where 0 <= it <= 100_000_000
+
+pub type Hectares = Decimal(4)
+pub type Area = Hectares where 0 < it <= 100_000_000

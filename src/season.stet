@@ -1,0 +1,106 @@
+// Settles a season. This is the library's main call.
+import ./gauges { Readings, days_from, rain_on }
+import ./phases { PhaseStatement }
+import ./policy { Policy }
+import ./sowing { Sowing }
+import ./units { Amount, Area, Rate, Rupees }
+
+pub data Statement {
+  policy: Text,
+  area_ha: Area,
+  sum_insured: Amount,
+  sowing: Sowing,
+  phases: List<PhaseStatement>,
+  due_per_ha: Amount,  // This is after the phases' caps, and before the season's.
+  paid_per_ha: Rate,
+  payout: Amount,
+}
+
+pub fn settle(terms: Policy, readings: Readings, area: Area) -> Statement {
+  // The payout never exceeds the sum insured, or a cap.
+  claim result.sum_insured.units == exact_paise(terms.sum_insured_per_ha.units, area)
+  claim result.payout <= result.sum_insured
+  claim if terms.season_cap_per_ha is some(cap) { result.paid_per_ha <= cap }
+
+  // Up to the caps, all that the statement cites is paid, and nothing else.
+  claim result.phases.size == terms.phases.size
+  claim every at, phase in result.phases {
+    phase.paid_per_ha.units == min(phase.paise_cited(), terms.phases[at].cap_per_ha.units)
+  }
+
+  claim result.paid_per_ha.units == min(
+    result.phases.sum(phase => phase.paid_per_ha.units),
+    min(terms.sum_insured_per_ha, terms.season_cap_per_ha else terms.sum_insured_per_ha).units,
+  )
+  claim result.payout.units == exact_paise(result.paid_per_ha.units, area)
+
+  claim every phase in result.phases { is_faithful(phase, terms, readings) }
+  claim share_no_day(result.phases)
+
+  rule = terms.sowing
+  sown =
+    rule.find(days_from(readings, rule.opens.day_number(), rule.window_days(), terms.max_daily_mm))
+  assessed = assess_phases(terms, readings, sown.date.day_number() + 1)
+  due_per_ha = assessed.sum(phase => Rupees(phase.paid_per_ha))
+  paid_per_ha = min(due_per_ha, terms.limit_per_ha())
+  Statement {
+    policy: terms.name,
+    area_ha: area,
+    sum_insured: for_area(terms.sum_insured_per_ha, area),
+    sowing: sown,
+    phases: assessed,
+    due_per_ha,
+    paid_per_ha,
+    payout: for_area(paid_per_ha, area),
+  }
+}
+
+// The phase's payments rest on what the gauges reported on its own days.
+spec fn is_faithful(phase: PhaseStatement, terms: Policy, readings: Readings) -> Bool {
+  (every day in phase.days { day.rain == rain_on(readings, day.date, terms.max_daily_mm) })
+    and phase.cites_own_days()
+    and phase.counts_no_gap_as_dry(terms.dry_below_mm)
+}
+
+spec fn share_no_day(assessed: [PhaseStatement]) -> Bool {
+  every later in 0..assessed.size {
+    every earlier in 0..later {
+      every a in assessed[earlier].days {
+        every b in assessed[later].days { a.date != b.date }
+      }
+    }
+  }
+}
+
+fn assess_phases(terms: Policy, readings: Readings, first_day: Int) -> List<PhaseStatement> {
+  claim result.size == terms.phases.size
+  claim every at, phase in result {
+    phase.paid_per_ha.units == min(phase.paise_cited(), terms.phases[at].cap_per_ha.units)
+  }
+
+  claim every phase in result { is_faithful(phase, terms, readings) }
+  claim share_no_day(result)
+
+  var assessed = List<PhaseStatement>(), next_day = first_day
+  for phase in terms.phases {
+    invariant every done in assessed {
+      every day in done.days { day.date.day_number() < next_day }
+    }
+
+    days = days_from(readings, next_day, phase.days, terms.max_daily_mm)
+    assessed.push(phase.assess(days, terms.dry_below_mm))
+    next_day += phase.days
+  }
+
+  assessed
+}
+
+spec fn exact_paise(paise_per_ha: Int, area: Area) -> Int {
+  (paise_per_ha * area.units + 5000) / 10_000
+}
+
+fn for_area(rate: Rate, area: Area) -> Amount {
+  claim result.units == exact_paise(rate.units, area)
+
+  rate.mul(area, :half_up) else panic("the units' limits keep this small")
+}

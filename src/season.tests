@@ -1,0 +1,79 @@
+import time { Date }
+import ./downpours { DownpourCover }
+import ./dry_spells { DrySpellCover }
+import ./gauges { Report }
+import ./helpers { june, outline }
+import ./phases { Phase }
+import ./scales { Band, Step }
+import ./shortfall { ShortfallCover }
+import ./units { Mm }
+
+const short_phase = Phase {
+  name: "Growth",
+  days: 3,
+  cap_per_ha: 700,
+  shortfall: ShortfallCover { need_mm: 30, scale: [Band { from_mm: 0, per_mm: 10 }] },
+  dry_spell: DrySpellCover { pays: :each, scale: [Step { from_days: 2, pay: 500 }] },
+  downpour: DownpourCover { over_days: 2, pays: :each, scale: [Band { from_mm: 100, pay: 300 }] },
+}
+
+const sample = Policy {
+  name: "Sample",
+  sum_insured_per_ha: 1000,
+  dry_below_mm: 2.5,
+  max_daily_mm: 500,
+  sowing: sowing.SowingRule { opens: june(1), closes: june(2), rain_mm: 20, within_days: 2 },
+  phases: [short_phase, short_phase],
+}
+
+fn main_gauge(depths: [Mm]) -> Readings {
+  var readings = Readings()
+  for at, depth in depths {
+    readings[june(at + 1)] = Report { main: depth, backup: none }
+  }
+
+  readings
+}
+
+fn dates(statement: Statement) -> List<List<Date>> {
+  statement.phases.map(phase => phase.days.map(day => day.date))
+}
+
+test "phases follow one another from the day after sowing rain" {
+  expect dates(settle(sample, main_gauge([20]), 1))
+    == [june(2).through(june(4)), june(5).through(june(7))]
+}
+
+test "rain before the window doesn't count, and phases then start after it closes" {
+  var readings = main_gauge([1, 1])
+  readings[june(0)] = Report { main: 90, backup: none }
+  expect dates(settle(sample, readings, 1)) == [june(3).through(june(5)), june(6).through(june(8))]
+}
+
+test "a drought pays as far as the season's cap or the sum insured, whichever is less" {
+  (season_cap_per_ha, payout): (Rate?, Rupees) = each((none, 2500), (800, 2000), (9000, 2500))
+  statement = settle(Policy { ..sample, season_cap_per_ha }, main_gauge([0; 8]), 2.5)
+  expect statement.due_per_ha == 1400
+  expect statement.sum_insured == 2500
+  expect statement.payout == payout
+}
+
+test "a season with no readings pays nothing" { expect settle(sample, Readings(), 2.5).payout == 0 }
+
+test "no spell or burst reaches across two phases" {
+  edge: Mm = each(0, 60)
+  expect settle(sample, main_gauge([20, 30, 9, edge, edge, 9, 30]), 1).payout == 0
+}
+
+test "the backup gauge can complete a dry spell, but not break one" {
+  var readings = main_gauge([20, 30, 0, 0, 30, 9, 9])
+  readings[june(3)] = Report { main: 0, backup: 50 }
+  readings[june(4)] = Report { main: -999, backup: 0 }
+  expect outline(settle(sample, readings, 1).phases[0].dry_spells) == [(3, 4, 500)]
+}
+
+test "the area is applied to the nearest paisa, up to the largest there is" {
+  expect for_area(50, 0.0001) == 0.01
+  expect for_area(49.99, 0.0001) == 0
+  expect for_area(100_000_000, 100_000_000) == 10_000_000_000_000_000
+}
