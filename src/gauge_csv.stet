@@ -1,0 +1,74 @@
+// Reads a monitor's CSV file, which has the columns date, main_mm and backup_mm.
+import csv
+import time { Date }
+import ./gauges { Readings, Report }
+import ./units { Mm }
+
+pub data ReadingsError { line: Size, reason: Reason }
+
+pub type Reason =
+  | not_csv(csv.ErrorKind)
+  | no_column(Column)
+  | bad_date
+  | bad_number(Column)
+  | conflict(Date)
+
+pub type Column = date | main_mm | backup_mm
+
+ReadingsError is Shown {
+  fn text(self) -> Text {
+    why: Text = match @reason {
+      :not_csv(kind) => "{kind.message()}"
+      :no_column(column) => "there is no column named {column.name}"
+      :bad_date => "date must be a day of the calendar, written as YYYY-MM-DD"
+      :bad_number(column) => "{column.name} must be a number with at most two decimal places"
+      :conflict(date) => "{date} already has different readings"
+    }
+
+    "line {@line}: {why}"
+  }
+}
+
+pub fn parse_readings(text: Str) -> Readings {
+  read_rows(text) catch csv.ParseError(e) {
+    fail ReadingsError { line: e.line, reason: :not_csv(e.kind) }
+  }
+}
+
+fn read_rows(text: Str) -> Readings {
+  var reader = csv.named_reader(text, ',')
+  reader.rename_columns(name => name.trim().lower_ascii())
+  for column in Column.all {
+    if not reader.names.has(column.name) { fail refusal(reader, :no_column(column)) }
+  }
+
+  var readings = Readings()
+  while reader.next() {
+    date = Date.parse(cell(reader, :date)) else fail refusal(reader, :bad_date)
+    report = Report { main: reading(reader, :main_mm), backup: reading(reader, :backup_mm) }
+
+    // Keeping either row would let the order of the file decide the payout.
+    if readings.get_or_insert(date, report) != report { fail refusal(reader, :conflict(date)) }
+  }
+
+  readings
+}
+
+fn reading(reader: csv.Reader, column: Column) -> Mm? {
+  written = cell(reader, column)
+  if written.lower_ascii() is "nil" | "t" | "tr" | "trace" { return 0 }
+
+  // Monitors mark a lost reading in many ways, such as NA, - or ERR.
+  if written.is_ascii() and not written.bytes.any(byte => byte.is_digit()) { return none }
+
+  // A mistyped number is refused, since skipping it would hand a measured day to the other gauge.
+  Mm.read(written) else fail refusal(reader, :bad_number(column))
+}
+
+fn cell(reader: csv.Reader, column: Column) -> Str {
+  (reader.get(column.name) else panic("the header has every column")).trim()
+}
+
+fn refusal(reader: csv.Reader, take reason: Reason) -> ReadingsError {
+  ReadingsError { line: reader.line, reason }
+}

@@ -1,0 +1,45 @@
+import ./helpers { june }
+
+fn rows(text: Str) -> Readings { parse_readings("date,main_mm,backup_mm\n{text}") }
+
+fn main_cell(written: Str) -> Mm? { rows("2026-06-01,{written},7")[june(1)].main }
+
+test "rows and columns may come in any order, with spaces and other columns" {
+  expect parse_readings(
+    "\u{feff}Backup_mm, Date ,station,main_mm\r\n3, 2026-06-02 ,A, 1.25\r\n,2026-06-01,A,-999\r\n"
+  )
+    == Map.of_pairs([
+      (june(1), Report { main: -999, backup: none }),
+      (june(2), Report { main: 1.25, backup: 3 }),
+    ])
+}
+
+test "a blank or a word is no reading" {
+  expect main_cell(each("", " ", "NA", "n/a", "-", "NaN", "ERR")) is none
+}
+
+test "nil and a trace are readings of zero" {
+  expect main_cell(each("0", "0.0", "0.000", "NIL", "T", "tr", "Trace")) == 0
+}
+
+test "a number that can't be read exactly is refused" {
+  expect main_cell(
+    each("1O", "12mm", "\"12,5\"", "2.499", "१२", "99999999999999999999")
+  ) fails ReadingsError { line: 2, reason: :bad_number(:main_mm) }
+}
+
+test "a date may repeat only with the same readings" {
+  expect rows("2026-06-01,1,\n2026-06-01,1.0,NA").size == 1
+  expect rows("2026-06-01,1,\n2026-06-01,2,") fails ReadingsError { line: 3, reason: :conflict(_) }
+}
+
+test "a malformed file is refused at its line" {
+  expect rows("2026-06-31,1,1") fails ReadingsError { line: 2, reason: :bad_date }
+  expect rows("2026-06-01,1,1\n2026-06-02,1") fails ReadingsError { line: 3, reason: :not_csv(_) }
+  expect parse_readings("date,main_mm\n") fails ReadingsError {
+    line: 1,
+    reason: :no_column(:backup_mm),
+  }
+
+  expect parse_readings("") fails ReadingsError { line: 1, reason: :no_column(:date) }
+}
