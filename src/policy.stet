@@ -1,4 +1,5 @@
 // A policy's terms. Its money is for each hectare, so one policy serves all the farms near a gauge.
+import json { Json }
 import ./phases { Phase }
 import ./sowing { SowingRule }
 import ./units { Depth, Rate }
@@ -16,6 +17,11 @@ pub data Policy {
 }
   where 0 < dry_below_mm <= max_daily_mm, "must have dry_below_mm above 0 and at most max_daily_mm",
     ends_within_calendar(sowing, phases), "must end by the year 9999"
+
+Policy is Json
+
+// Unknown fields are refused, since a misspelled cover would otherwise silently pay nothing.
+pub fn parse_policy(text: Str) -> Policy { json.decode_strict<Policy>(text) }
 
 fn ends_within_calendar(rule: SowingRule, growth: [Phase]) -> Bool {
   rule.closes.plus_days(growth.sum(phase => Int(phase.days))) is not none

@@ -1,0 +1,39 @@
+const groundnut: Str = embed "../examples/groundnut.json"
+
+fn refusal(from: Str, to: Str) -> Text {
+  _ = parse_policy(groundnut.replace(from, to)) catch e { return "{e}" }
+  "accepted"
+}
+
+test "the example policy is read" {
+  terms = parse_policy(groundnut)
+  expect terms.limit_per_ha() == 25_000
+  expect terms.phases.map(phase => phase.days) == [20, 30, 15]
+  expect terms.phases[2].downpour?.pays == :worst
+}
+
+test "a misspelled cover is refused" {
+  expect refusal("dry_spell", "dryspell").contains("dryspell isn't allowed here")
+}
+
+test "a number that is out of range or too fine is refused" {
+  expect refusal("30000", "-1") == `"sum_insured_per_ha": must be 0 to 100000000`
+  expect refusal(`"days": 20`, `"days": 0`) == `"phases[0].days": must be 1 to 1000`
+  expect refusal("2.5", "2.555") == `"dry_below_mm": must have at most 2 digits after the point`
+  expect refusal("2.5", each("0", "601"))
+    == "must have dry_below_mm above 0 and at most max_daily_mm"
+  expect refusal(`"rain_mm": 40`, `"rain_mm": 0`) == `"sowing": must have rain_mm above 0`
+}
+
+test "a scale that doesn't rise is refused" {
+  expect refusal(`"pay": 3000`, `"pay": 30`).starts_with(`"phases[1].shortfall.scale": must`)
+  expect refusal(`"from_days": 12`, `"from_days": 7`)
+    .starts_with(`"phases[1].dry_spell.scale": must`)
+}
+
+test "days that don't fit together are refused" {
+  expect refusal(`"days": 15`, `"days": 1`)
+    == `"phases[2]": must last at least its downpour's over_days`
+  expect refusal("06-30", "06-09") == `"sowing": must be open for 1 to 1000 days`
+  expect refusal("2026-06", "9999-11") == "must end by the year 9999"
+}
