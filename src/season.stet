@@ -1,4 +1,5 @@
 // Settles a season. This is the library's main call.
+import json { Json }
 import ./gauges { Readings, days_from, rain_on }
 import ./phases { PhaseStatement }
 import ./policy { Policy }
@@ -15,6 +16,8 @@ pub data Statement {
   paid_per_ha: Rate,
   payout: Amount,
 }
+
+Statement is Json
 
 pub fn settle(terms: Policy, readings: Readings, area: Area) -> Statement {
   // The payout never exceeds the sum insured, or a cap.
