@@ -1,5 +1,7 @@
 // The policy's tables, which turn a measurement into rupees for each hectare. The last row that a
 // measurement reaches is the one that applies, and below the first row nothing is due.
+part proofs/scales
+
 import ./units { Amount, DayCount, Depth, Rate, TotalDepth }
 
 // Pays `pay` on reaching `from_mm`, and `per_mm` for each millimetre beyond it.
