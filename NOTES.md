@@ -13,6 +13,9 @@ The spec is silent on these, and each changes what a farmer is paid.
    the worst drought is still covered.
 4. **Does a dry spell or a downpour carry on into the next phase?** No. Each phase is measured on
    its own days, so a spell that straddles two phases may be too short to pay in either.
+5. **Which overlapping downpours are paid under `each`?** Those that share no day and together pay
+   the most, so more rain never earns less on that scale. One long storm can then count as two. A
+   policy that doesn't want that can pay only the `worst`.
 
 ## Rules that must always hold
 1. A missing reading is never treated as a dry day.
@@ -21,3 +24,22 @@ The spec is silent on these, and each changes what a farmer is paid.
 4. The payout never exceeds the sum insured, and no phase or season pays more than its cap.
 5. I'm paid all that the policy's tables give me, up to those caps.
 6. Every payment cites the days behind it, and no day is paid twice on the same scale.
+
+## Other rules
+- A missing day's share of the need is rounded up to 0.01 mm.
+- Each payment for a hectare is rounded to the nearest paisa, with halves going up. The area is
+  applied once, after the caps, and rounded the same way.
+- Days after the file's last row are missing days, so a statement made before the season ends lists
+  them and isn't final.
+- A missing day splits a dry run as a wet day would. Under `each`, the parts may pay more or less
+  than the whole would have.
+- A day may count on different scales, such as in a shortfall and in a dry spell.
+- Of events that pay the same, the longest or heaviest is cited, and then the earliest. Events that
+  pay nothing aren't listed.
+- A shortfall or a downpour of 0 mm pays nothing, even on a scale that starts at 0.
+- Readings are refused if a date has two rows that differ, or a number can't be read exactly, such
+  as `1O` or `2.499`. Rows and columns may be in any order, and other columns are ignored.
+- A policy is refused if it has an unknown field, a scale that is out of order or dips, or a
+  downpour that is longer than its phase.
+- So that the arithmetic stays exact, a policy's amounts are at most Rs 100,000,000, its depths
+  100,000 mm, each phase and the sowing window 1,000 days, and the area 100,000,000 ha.
