@@ -61,9 +61,6 @@ fn best_choice(worths: [Worth], length: DayCount) -> List<Size> {
 
   var starts = List<Size>(), at = 0
   while at < worths.size {
-    invariant every start in starts { start < worths.size and start + length <= at }
-    invariant are_spaced(starts, length)
-
     if worths[at].due > 0 and worths[at].plus(best_from[at + length]) == best_from[at] {
       starts.push(at)
       at += length

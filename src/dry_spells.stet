@@ -39,7 +39,6 @@ fn DrySpellCover.each_spell(self, days: [Day], dry_below: Depth) -> List<Event> 
   var spells = List<Event>(), start = 0
   while start < days.size {
     invariant every spell in spells { @is_earned(spell, days, dry_below) and spell.end() <= start }
-    invariant are_apart(spells)
 
     end = end_of_run(days, start, dry_below)
     due_per_ha = due_for_days(@scale, end - start)

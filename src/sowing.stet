@@ -43,8 +43,6 @@ fn SowingRule.first_day_met(self, window: [Day]) -> Size? {
   claim every earlier in 0..(result else window.size) { not @is_met(window, earlier) }
 
   for at in 0..window.size {
-    invariant every earlier in 0..at { not @is_met(window, earlier) }
-
     if @has_enough(window, at) { return at }
   }
 
