@@ -8,7 +8,9 @@ The spec is silent on these, and each changes what a farmer is paid.
    missing day is credited with its daily share of the rain that the phase needs, and never with
    less than a rainy day.
 2. **What if a reading is missing while we wait for sowing rain?** Only measured rain can show that
-   it came, so the real date may have been earlier. The statement then says so, and names the days.
+   it came, so the phases start from the first date that the readings prove. That's the date that a
+   dry day would give too, but the statement says that it may have been earlier, and names the days.
+   The alternative is to refuse to settle until those readings are supplied.
 3. **What if sowing rain never comes?** The phases start the day after the sowing window closes, so
    the worst drought is still covered.
 4. **Does a dry spell or a downpour carry on into the next phase?** No. Each phase is measured on
