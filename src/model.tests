@@ -1,16 +1,169 @@
-// Compares whole seasons with a slow model, which calls none of the library.
+// Compares whole statements with a slow model. It uses the library's types but none of its
+// functions, and counts in hundredths of a millimetre and in paise.
+import time { Date }
 import ./downpours { DownpourCover }
 import ./dry_spells { DrySpellCover }
-import ./events { Pays }
-import ./gauges { Readings, Report }
+import ./events { Event, Pays }
+import ./gauges { Day, Rain, Readings, Report }
 import ./helpers { june }
-import ./phases { Phase }
+import ./phases { Phase, PhaseStatement }
 import ./policy { Policy }
 import ./scales { Band, Step }
-import ./season { settle }
-import ./shortfall { ShortfallCover }
-import ./sowing { SowingRule }
-import ./units { Hectares, Mm, Rupees }
+import ./season { Statement, settle }
+import ./shortfall { Shortfall, ShortfallCover }
+import ./sowing { Sowing, SowingRule }
+import ./units { Area, Hectares, Mm, Rupees }
+
+fn model_day(terms: Policy, readings: Readings, date: Date) -> Day {
+  report = readings.get(date) else return Day { date, rain: :missing }
+  var rain = Rain.missing
+  if report.backup is some(mm) and mm >= 0 and mm <= terms.max_daily_mm { rain = :backup(mm) }
+  if report.main is some(mm) and mm >= 0 and mm <= terms.max_daily_mm { rain = :main(mm) }
+  Day { date, rain }
+}
+
+fn later(date: Date, days: Int) -> Date { date.plus_days(days) else panic("tests stay near 2026") }
+
+fn depth(day: Day) -> Int? {
+  if day.rain is :main(mm) | :backup(mm) { mm.units } else { none }
+}
+
+fn total(days: [Day]) -> Int { days.filter_map(day => depth(day)).sum() }
+
+fn rounded(numerator: Int, denominator: Int) -> Int {
+  numerator / denominator + if 2 * (numerator % denominator) >= denominator { 1 } else { 0 }
+}
+
+fn price(scale: [Band], rain: Int) -> Rupees {
+  var paise = 0
+  for band in scale {
+    if rain > 0 and rain >= band.from_mm.units {
+      paise = band.pay.units + rounded(band.per_mm.units * (rain - band.from_mm.units), 100)
+    }
+  }
+
+  Rupees.units(paise)
+}
+
+fn model_sowing(terms: Policy, readings: Readings) -> Sowing {
+  rule = terms.sowing
+  var seen = List<Day>(), missing = List<Date>()
+  for date in rule.opens.through(rule.closes) {
+    missing = seen.filter(day => depth(day) is none).map(day => day.date)
+    seen.push(model_day(terms, readings, date))
+    recent = seen.last_items(rule.within_days)
+    if total(recent) >= rule.rain_mm.units { return Sowing { date, rain: copy recent, missing } }
+  }
+
+  Sowing { date: rule.closes, rain: none, missing }
+}
+
+fn model_shortfall(cover: ShortfallCover, days: [Day], dry_below: Mm) -> Shortfall {
+  need = cover.need_mm.units
+  credit = max((need + days.size - 1) / days.size, dry_below.units)
+  counted = days.sum(day => depth(day) else credit)
+  short = max(need - counted, 0)
+  Shortfall {
+    need_mm: cover.need_mm,
+    measured_mm: Mm.units(total(days)),
+    credited_mm: Mm.units(counted - total(days)),
+    short_mm: Mm.units(short),
+    due_per_ha: price(cover.scale, short),
+  }
+}
+
+// Tries every stretch of days, and keeps those that are dry and can't be made longer.
+fn model_dry_spells(cover: DrySpellCover, days: [Day], dry_below: Mm) -> List<Event> {
+  dry = days.map(day => depth(day) is some(rain) and rain < dry_below.units)
+  var spells = List<Event>()
+  for start in 0..days.size {
+    for end in start + 1..=days.size {
+      if dry[start..end].has(false) or dry.get(start - 1) == true or dry.get(end) == true {
+        continue
+      }
+
+      reached = cover.scale.filter(step => end - start >= step.from_days)
+      due_per_ha = reached.map(step => step.pay).max() else 0
+      if due_per_ha > 0 {
+        spells.push(Event { offset: start, days: copy days[start..end], due_per_ha })
+      }
+    }
+  }
+
+  if cover.pays is :worst {
+    spells.sort_by(spell => (-spell.days.size, spell.offset))
+    spells.truncate(1)
+  }
+
+  spells
+}
+
+// Tries every way to choose bursts that share no day.
+fn model_downpours(cover: DownpourCover, days: [Day]) -> List<Event> {
+  var choices: List<List<Event>> = [[]]
+  for offset in 0..=days.size - cover.over_days {
+    own = days[offset..offset + cover.over_days]
+    burst = Event { offset, days: copy own, due_per_ha: price(cover.scale, total(own)) }
+    if burst.due_per_ha == 0 { continue }
+    with_room = choices.filter(choice => match cover.pays {
+      :each => choice.all(chosen => not chosen.days.any(day => own.has(day)))
+      :worst => choice.is_empty()
+    })
+
+    choices += with_room.map(choice => choice + [burst])
+  }
+
+  choices.min_by(
+    choice => (
+      -paise(choice),
+      -choice.sum(burst => total(burst.days)),
+      choice.map(burst => burst.offset),
+    )
+  ) else []
+}
+
+fn paise(found: [Event]) -> Int { found.sum(event => event.due_per_ha.units) }
+
+fn model_phase(phase: Phase, days: [Day], dry_below: Mm) -> PhaseStatement {
+  short = phase.shortfall.map(cover => model_shortfall(cover, days, dry_below))
+  spells = phase.dry_spell.map(cover => model_dry_spells(cover, days, dry_below)) else []
+  bursts = phase.downpour.map(cover => model_downpours(cover, days)) else []
+  due = (short?.due_per_ha.units else 0) + paise(spells) + paise(bursts)
+  PhaseStatement {
+    name: phase.name,
+    days,
+    shortfall: short,
+    dry_spells: spells,
+    downpours: bursts,
+    due_per_ha: Rupees.units(due),
+    paid_per_ha: Rupees.units(min(due, phase.cap_per_ha.units)),
+  }
+}
+
+fn model(terms: Policy, readings: Readings, area: Area) -> Statement {
+  sown = model_sowing(terms, readings)
+  var assessed = List<PhaseStatement>(), last = sown.date
+  for phase in terms.phases {
+    dates = later(last, 1).through(later(last, phase.days))
+    days = dates.map(date => model_day(terms, readings, date))
+    assessed.push(model_phase(phase, days, terms.dry_below_mm))
+    last = later(last, phase.days)
+  }
+
+  due = assessed.sum(phase => phase.paid_per_ha.units)
+  var paid = min(due, terms.sum_insured_per_ha.units)
+  if terms.season_cap_per_ha is some(cap) { paid = min(paid, cap.units) }
+  Statement {
+    policy: terms.name,
+    area_ha: area,
+    sum_insured: Rupees.units(rounded(terms.sum_insured_per_ha.units * area.units, 10_000)),
+    sowing: sown,
+    phases: assessed,
+    due_per_ha: Rupees.units(due),
+    paid_per_ha: Rupees.units(paid),
+    payout: Rupees.units(rounded(paid * area.units, 10_000)),
+  }
+}
 
 // What the gauges report on a day, and the rain that should count. Dry is below 3 mm.
 table Weather     | main: Int? | backup: Int? | counts: Int? {
@@ -30,30 +183,6 @@ data PhaseTerms { over_days: Length, more_days: Length, need: u8, cap: u8, pays:
 data Terms { window: Length, within: Length, phases: [PhaseTerms; 3], season_cap: u8, area: Length }
 
 fn PhaseTerms.days(self) -> Int { @over_days + 2 * (@more_days - 1) }
-
-fn total(rain: [Int?]) -> Int { rain.filter_map(mm => mm).sum() }
-
-// A missing day's share of the need is in hundredths of a millimetre, so this one counts paise.
-fn shortfall_paise(rain: [Int?], need: Int) -> Int {
-  credit = max((100 * need + rain.size - 1) / rain.size, 300)
-  short = 100 * need - rain.sum(day => if day is some(mm) { 100 * mm } else { credit })
-  if short >= 10_000 { 40_000 } else if short >= 1000 { 2 * (short - 1000) } else { 0 }
-}
-
-fn dry_spells_due(rain: [Int?], pays: Pays) -> Int {
-  runs = rain.split_where(day => not (day is some(mm) and mm < 3))
-  dues = runs.map(run => if run.size >= 4 { 300 } else if run.size >= 2 { 100 } else { 0 })
-  if pays is :each { dues.sum() } else { dues.max() else 0 }
-}
-
-// Tries every way to choose the bursts.
-fn downpours_due(rain: [Int?], terms: PhaseTerms) -> Int {
-  if rain.size < terms.over_days { return 0 }
-  mm = total(rain[..terms.over_days])
-  first = if mm >= 150 { 500 } else if mm >= 60 { 50 + 3 * (mm - 60) } else { 0 }
-  rest = if terms.pays is :each { downpours_due(rain[terms.over_days..], terms) } else { 0 }
-  max(first + rest, downpours_due(rain[1..], terms))
-}
 
 fn Terms.policy(self) -> Policy {
   Policy {
@@ -93,28 +222,11 @@ test "a season matches the model" (terms: Terms, weather: [Weather; 34]) {
     }
   }
 
-  statement = settle(terms.policy(), readings, Hectares(terms.area))
-
-  rain = weather.map(day => day.counts)
-  var past = 1, season_due: Rupees = 0
-  while past < terms.window and total(rain[..past].last_items(terms.within)) < 20 { past += 1 }
-  expect statement.sowing.date == june(past)
-
-  for at, phase in terms.phases {
-    found = statement.phases[at]
-    own = rain[past..past + phase.days()]
-    expect found.days.map(day => day.date) == june(past + 1).through(june(past + own.size))
-
-    short = Rupees.units(shortfall_paise(own, phase.need))
-    dry = Rupees(dry_spells_due(own, phase.pays))
-    heavy = Rupees(downpours_due(own, phase))
-    expect found.shortfall?.due_per_ha == short
-    expect found.dry_spells.sum(spell => spell.due_per_ha) == dry
-    expect found.downpours.sum(burst => burst.due_per_ha) == heavy
-
-    season_due += min(short + dry + heavy, Rupees(phase.cap) * 10)
-    past += own.size
+  for at, day in weather {
+    expect depth(model_day(terms.policy(), readings, june(at + 1)))
+      == day.counts.map(mm => 100 * mm)
   }
 
-  expect statement.payout == min(season_due, min(Rupees(terms.season_cap) * 10, 1500)) * terms.area
+  area = Hectares(terms.area)
+  expect settle(terms.policy(), readings, area) == model(terms.policy(), readings, area)
 }
