@@ -8,6 +8,7 @@ import ./gauges { Day, Rain, Readings, Report }
 import ./helpers { june }
 import ./phases { Phase, PhaseStatement }
 import ./policy { Policy }
+import ./samples
 import ./scales { Band, Step }
 import ./season { Statement, settle }
 import ./shortfall { Shortfall, ShortfallCover }
@@ -229,4 +230,60 @@ test "a season matches the model" (terms: Terms, weather: [Weather; 34]) {
 
   area = Hectares(terms.area)
   expect settle(terms.policy(), readings, area) == model(terms.policy(), readings, area)
+}
+
+fn expect_match(sample: samples.Sample) {
+  expect settle(sample.terms, sample.readings, sample.area)
+    == model(sample.terms, sample.readings, sample.area)
+}
+
+test "a season with any scales matches the model" (seed: u32) { expect_match(samples.draw(seed)) }
+
+// The cases that a comparison is worth little without.
+type Case =
+  | no_sowing_rain
+  | sowing_on_backup
+  | sowing_after_gap
+  | no_shortfall_cover
+  | shortfall_with_credit
+  | several_spells
+  | several_downpours
+  | phase_capped
+  | season_capped
+  | payout_rounded
+
+fn Case.is_in(self, statement: Statement) -> Bool {
+  match self {
+    :no_sowing_rain => statement.sowing.rain is none
+    :sowing_on_backup =>
+      statement.sowing.rain is some(days) and days.any(day => day.rain is :backup(_))
+    :sowing_after_gap =>
+      statement.sowing.rain is not none and not statement.sowing.missing.is_empty()
+    :no_shortfall_cover => statement.phases.any(phase => phase.shortfall is none)
+    :shortfall_with_credit => statement.phases.any(
+      phase => phase.shortfall is some(short) and short.credited_mm > 0 and short.due_per_ha > 0
+    )
+    :several_spells => statement.phases.any(phase => phase.dry_spells.size > 1)
+    :several_downpours =>
+      statement.phases.any(phase => phase.downpours.count(burst => burst.days.size > 1) > 1)
+    :phase_capped => statement.phases.any(phase => 0 < phase.paid_per_ha < phase.due_per_ha)
+    :season_capped => 0 < statement.paid_per_ha < statement.due_per_ha
+    :payout_rounded => statement.paid_per_ha.units * statement.area_ha.units % 10_000 != 0
+  }
+}
+
+test "a thousand fixed seasons match the model, and every case is among them" {
+  set_time_limit(120s)
+  var seen = Map<Case, Int>()
+  for seed in 0..1000 {
+    sample = samples.draw(u32(seed))
+    expect_match(sample)
+
+    statement = settle(sample.terms, sample.readings, sample.area)
+    for case in Case.all {
+      if case.is_in(statement) { seen.increment(case) }
+    }
+  }
+
+  expect Case.all.filter(case => (seen.get(case) else 0) < 25) == []
 }
