@@ -78,6 +78,18 @@ pub fn measured_rain(days: [Day]) -> TotalDepth {
   total
 }
 
+// These are the dates of all the days with no reading, and no others.
+pub spec fn lists_gaps(dates: [Date], days: [Day]) -> Bool {
+  (every day in days {
+    if day.rain is :missing { dates.has(day.date) }
+  })
+    and (every date in dates {
+      any day in days { day.date == date and day.rain is :missing }
+    })
+}
+
 pub fn missing_dates(days: [Day]) -> List<Date> {
+  claim lists_gaps(result, days)
+
   days.filter(day => day.rain is :missing).map(day => day.date)
 }

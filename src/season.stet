@@ -40,6 +40,24 @@ pub fn settle(terms: Policy, readings: Readings, area: Area) -> Statement {
   claim every phase in result.phases { is_faithful(phase, terms, readings) }
   claim share_no_day(result.phases)
 
+  // Sowing rests on the reading that counts for each day of the window, and on no other day.
+  spec opens = terms.sowing.opens.day_number()
+  spec closes = terms.sowing.closes.day_number()
+  claim terms.sowing.gives(
+    result.sowing,
+    days_from(readings, opens, closes - opens + 1, terms.max_daily_mm),
+  )
+  claim opens <= result.sowing.date.day_number() <= closes
+  claim if result.sowing.rain is some(cited) {
+    every day in cited { day.rain == rain_on(readings, day.date, terms.max_daily_mm) }
+  } else {
+    result.sowing.date == terms.sowing.closes
+  }
+
+  claim every date in result.sowing.missing {
+    rain_on(readings, date, terms.max_daily_mm) is :missing
+  }
+
   rule = terms.sowing
   sown =
     rule.find(days_from(readings, rule.opens.day_number(), rule.window_days(), terms.max_daily_mm))

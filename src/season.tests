@@ -50,6 +50,13 @@ test "rain before the window doesn't count, and phases then start after it close
   expect dates(settle(sample, readings, 1)) == [june(3).through(june(5)), june(6).through(june(8))]
 }
 
+test "in the sowing window too, the backup gauge counts only when the main one can't" {
+  (main, sown): (Mm?, Int) = each((0, 2), (500, 1), (500.01, 1), (-999, 1), (none, 1))
+  var readings = main_gauge([0, 0])
+  readings[june(1)] = Report { main, backup: 20 }
+  expect settle(sample, readings, 1).sowing.date == june(sown)
+}
+
 test "a drought pays as far as the season's cap or the sum insured, whichever is less" {
   (season_cap_per_ha, payout): (Rate?, Rupees) = each((none, 2500), (800, 2000), (9000, 2500))
   statement = settle(Policy { ..sample, season_cap_per_ha }, main_gauge([0; 8]), 2.5)

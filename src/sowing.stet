@@ -49,8 +49,24 @@ fn SowingRule.first_day_met(self, window: [Day]) -> Size? {
   none
 }
 
+// Sowing is on the first day that the measured rain was enough, and cites that rain. Failing that,
+// it's on the window's last day. Either way it names the missing days before it.
+pub spec fn SowingRule.gives(self, sown: Sowing, window: [Day]) -> Bool {
+  any at in 0..window.size {
+    sown.date == window[at].date
+      and (every earlier in 0..at { not @is_met(window, earlier) })
+      and (if sown.rain is some(cited) {
+        @is_met(window, at) and cited == window[..at + 1].last_items(@within_days)
+      } else {
+        not @is_met(window, at) and at == window.size - 1
+      })
+      and gauges.lists_gaps(sown.missing, window[..at])
+  }
+}
+
 pub fn SowingRule.find(self, window: [Day]) -> Sowing {
   require not window.is_empty()
+  claim @gives(result, window)
 
   met = @first_day_met(window)
   sown = met else (window.size - 1)
