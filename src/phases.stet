@@ -53,7 +53,7 @@ pub spec fn PhaseStatement.counts_no_gap_as_dry(self, dry_below: Depth) -> Bool 
 
 pub fn Phase.assess(self, days: [Day], dry_below: Depth) -> PhaseStatement {
   require days.size == @days
-  claim result.days == days
+  claim result.name == @name, result.days == days
   claim result.paid_per_ha.units == min(result.paise_cited(), @cap_per_ha.units)
   claim result.cites_own_days()
   claim result.counts_no_gap_as_dry(dry_below)

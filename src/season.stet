@@ -1,7 +1,7 @@
 // Settles a season. This is the library's main call.
 import json { Json }
 import ./gauges { Readings, days_from, rain_on }
-import ./phases { PhaseStatement }
+import ./phases { Phase, PhaseStatement }
 import ./policy { Policy }
 import ./sowing { Sowing }
 import ./units { Amount, Area, Rate, Rupees }
@@ -58,6 +58,9 @@ pub fn settle(terms: Policy, readings: Readings, area: Area) -> Statement {
     rain_on(readings, date, terms.max_daily_mm) is :missing
   }
 
+  // The phases have the policy's lengths, and follow one another from the day after sowing.
+  claim follow_on(result.phases, terms.phases, result.sowing.date.day_number() + 1)
+
   rule = terms.sowing
   sown =
     rule.find(days_from(readings, rule.opens.day_number(), rule.window_days(), terms.max_daily_mm))
@@ -83,6 +86,18 @@ spec fn is_faithful(phase: PhaseStatement, terms: Policy, readings: Readings) ->
     and phase.counts_no_gap_as_dry(terms.dry_below_mm)
 }
 
+spec fn days_in(growth: [Phase]) -> Int { growth.sum(phase => phase.days) }
+
+spec fn follow_on(assessed: [PhaseStatement], growth: [Phase], first_day: Int) -> Bool {
+  assessed.size == growth.size and every at, phase in assessed {
+    phase.name == growth[at].name
+      and phase.days.size == growth[at].days
+      and every offset, day in phase.days {
+        day.date.day_number() == first_day + days_in(growth[..at]) + offset
+      }
+  }
+}
+
 spec fn share_no_day(assessed: [PhaseStatement]) -> Bool {
   every later in 0..assessed.size {
     every earlier in 0..later {
@@ -101,9 +116,12 @@ fn assess_phases(terms: Policy, readings: Readings, first_day: Int) -> List<Phas
 
   claim every phase in result { is_faithful(phase, terms, readings) }
   claim share_no_day(result)
+  claim follow_on(result, terms.phases, first_day)
 
   var assessed = List<PhaseStatement>(), next_day = first_day
-  for phase in terms.phases {
+  for at, phase in terms.phases {
+    invariant next_day == first_day + days_in(terms.phases[..at])
+    invariant follow_on(assessed, terms.phases[..at], first_day)
     invariant every done in assessed {
       every day in done.days { day.date.day_number() < next_day }
     }
