@@ -2,7 +2,7 @@
 import ./downpours { DownpourCover }
 import ./dry_spells { DrySpellCover }
 import ./events { Event, are_apart }
-import ./gauges { Day }
+import ./gauges { Day, hundredths_measured }
 import ./shortfall { Shortfall, ShortfallCover }
 import ./units { Amount, DayCount, Depth, Rate, Rupees }
 
@@ -46,15 +46,26 @@ pub spec fn PhaseStatement.counts_no_gap_as_dry(self, dry_below: Depth) -> Bool 
   })
     and (if @shortfall is some(found) {
       found.credited_mm.units >= gaps * dry_below.units
+        and found.short_mm.units
+          <= max(found.need_mm.units - hundredths_measured(@days) - gaps * dry_below.units, 0)
+        and (gaps < @days.size or found.due_per_ha == 0)
     } else {
       true
     })
+}
+
+// The statement has a shortfall just when the phase has that cover, and it's the one that's due.
+pub spec fn Phase.gives_shortfall(self, found: PhaseStatement, dry_below: Depth) -> Bool {
+  cover = @shortfall else return found.shortfall is none
+  found.shortfall is some(short) and cover.gives(short, found.days, dry_below)
 }
 
 pub fn Phase.assess(self, days: [Day], dry_below: Depth) -> PhaseStatement {
   require days.size == @days
   claim result.name == @name, result.days == days
   claim result.paid_per_ha.units == min(result.paise_cited(), @cap_per_ha.units)
+  claim result.due_per_ha.units == result.paise_cited()
+  claim @gives_shortfall(result, dry_below)
   claim result.cites_own_days()
   claim result.counts_no_gap_as_dry(dry_below)
 

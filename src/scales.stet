@@ -30,8 +30,19 @@ spec fn Band.exact_paise(self, hundredths_mm: Int) -> Int {
   @pay.units + (@per_mm.units * (hundredths_mm - @from_mm.units) + 50) / 100
 }
 
+// What the table gives, read from its last row upward.
+pub spec fn paise_for_rain(scale: [Band], hundredths_mm: Int) -> Int {
+  claim result >= 0
+
+  if hundredths_mm <= 0 { return 0 }
+  last = scale.last() else return 0
+  if last.from_mm.units <= hundredths_mm { return last.exact_paise(hundredths_mm) }
+  paise_for_rain(scale[..scale.size - 1], hundredths_mm)
+}
+
 // No shortfall, or no rain, earns nothing, even on a scale that starts at 0 mm.
 pub fn due_for_rain(scale: [Band], measured: TotalDepth) -> Amount {
+  claim result.units == paise_for_rain(scale, measured.units)
   claim if measured == 0 or scale.all(band => measured < band.from_mm) { result == 0 }
   claim every at, band in scale {
     if measured > 0

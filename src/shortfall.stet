@@ -1,6 +1,6 @@
 // Pays for a phase that got less rain than the crop needed.
 import ./gauges { Day, hundredths_measured, measured_rain }
-import ./scales { RainScale, due_for_rain }
+import ./scales { RainScale, due_for_rain, paise_for_rain }
 import ./units { Amount, Depth, Mm, TotalDepth }
 
 // The scale is read at the millimetres by which the phase fell short of `need_mm`.
@@ -15,8 +15,22 @@ pub data Shortfall {
   due_per_ha: Amount,
 }
 
+// Every figure in the working is what the cover's terms give for these days.
+pub spec fn ShortfallCover.gives(self, found: Shortfall, days: [Day], dry_below: Depth) -> Bool {
+  if days.is_empty() { return false }
+  gaps = days.count(day => day.rain is :missing)
+  credit = gaps * max(@need_mm.units.ceil_div(days.size), dry_below.units)
+  short = max(@need_mm.units - hundredths_measured(days) - credit, 0)
+  found.need_mm == @need_mm
+    and found.measured_mm.units == hundredths_measured(days)
+    and found.credited_mm.units == credit
+    and found.short_mm.units == short
+    and found.due_per_ha.units == paise_for_rain(@scale, short)
+}
+
 pub fn ShortfallCover.assess(self, days: [Day], dry_below: Depth) -> Shortfall {
   require not days.is_empty()
+  claim @gives(result, days, dry_below)
 
   spec gaps = days.count(day => day.rain is :missing)
   claim result.short_mm.units
@@ -41,4 +55,26 @@ pub fn ShortfallCover.assess(self, days: [Day], dry_below: Depth) -> Shortfall {
     short_mm,
     due_per_ha: due_for_rain(@scale, short_mm),
   }
+}
+
+// Had a dry day's reading been lost, the shortfall would be smaller, and would pay no more.
+pub proof fn gap_counts_for_more_than_dry_day(
+  cover: ShortfallCover,
+  days: [Day],
+  dry_below: Depth,
+  at: Size,
+  lost: Day,
+  as_read: Shortfall,
+  with_gap: Shortfall,
+) {
+  require at < days.size, days[at].rain.depth() is some(depth) and depth < dry_below
+  require lost.rain is :missing
+  require cover.gives(as_read, days, dry_below)
+  require cover.gives(with_gap, days.with_item_at(at, lost), dry_below)
+  claim with_gap.short_mm < as_read.short_mm or with_gap.short_mm == 0
+  claim with_gap.due_per_ha <= as_read.due_per_ha
+
+  prove with_gap.short_mm <= as_read.short_mm
+
+  scales.more_millimetres_pay_no_less(cover.scale, with_gap.short_mm, as_read.short_mm)
 }
