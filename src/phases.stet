@@ -54,10 +54,20 @@ pub spec fn PhaseStatement.counts_no_gap_as_dry(self, dry_below: Depth) -> Bool 
     })
 }
 
-// The statement has a shortfall just when the phase has that cover, and it's the one that's due.
-pub spec fn Phase.gives_shortfall(self, found: PhaseStatement, dry_below: Depth) -> Bool {
+// Each of the phase's covers pays just what its table gives, and a cover that it lacks pays
+// nothing.
+pub spec fn Phase.gives(self, found: PhaseStatement, dry_below: Depth) -> Bool {
+  @gives_shortfall(found, dry_below) and @gives_dry_spells(found, dry_below)
+}
+
+spec fn Phase.gives_shortfall(self, found: PhaseStatement, dry_below: Depth) -> Bool {
   cover = @shortfall else return found.shortfall is none
   found.shortfall is some(short) and cover.gives(short, found.days, dry_below)
+}
+
+spec fn Phase.gives_dry_spells(self, found: PhaseStatement, dry_below: Depth) -> Bool {
+  cover = @dry_spell else return found.dry_spells.is_empty()
+  cover.gives(found.dry_spells, found.days, dry_below)
 }
 
 pub fn Phase.assess(self, days: [Day], dry_below: Depth) -> PhaseStatement {
@@ -65,7 +75,7 @@ pub fn Phase.assess(self, days: [Day], dry_below: Depth) -> PhaseStatement {
   claim result.name == @name, result.days == days
   claim result.paid_per_ha.units == min(result.paise_cited(), @cap_per_ha.units)
   claim result.due_per_ha.units == result.paise_cited()
-  claim @gives_shortfall(result, dry_below)
+  claim @gives(result, dry_below)
   claim result.cites_own_days()
   claim result.counts_no_gap_as_dry(dry_below)
 

@@ -68,7 +68,14 @@ fn steps_rise(steps: [Step]) -> Bool {
   }
 }
 
+pub spec fn paise_for_days(scale: [Step], days: Int) -> Int {
+  last = scale.last() else return 0
+  if last.from_days <= days { return last.pay.units }
+  paise_for_days(scale[..scale.size - 1], days)
+}
+
 pub fn due_for_days(scale: [Step], days: Size) -> Rate {
+  claim result.units == paise_for_days(scale, days)
   claim if scale.all(step => days < step.from_days) { result == 0 }
   claim every at, step in scale {
     if step.from_days <= days and scale[at + 1..].all(later => days < later.from_days) {

@@ -43,9 +43,7 @@ pub fn settle(terms: Policy, readings: Readings, area: Area) -> Statement {
   claim result.due_per_ha.units == result.phases.sum(phase => phase.paid_per_ha.units)
 
   // Each payment is what the policy's table gives, and none is left out.
-  claim every at, phase in result.phases {
-    terms.phases[at].gives_shortfall(phase, terms.dry_below_mm)
-  }
+  claim every at, phase in result.phases { terms.phases[at].gives(phase, terms.dry_below_mm) }
 
   claim every phase in result.phases { is_faithful(phase, terms, readings) }
   claim share_no_day(result.phases)
@@ -124,7 +122,7 @@ fn assess_phases(terms: Policy, readings: Readings, first_day: Int) -> List<Phas
     phase.paid_per_ha.units == min(phase.paise_cited(), terms.phases[at].cap_per_ha.units)
   }
 
-  claim every at, phase in result { terms.phases[at].gives_shortfall(phase, terms.dry_below_mm) }
+  claim every at, phase in result { terms.phases[at].gives(phase, terms.dry_below_mm) }
   claim every phase in result { phase.due_per_ha.units == phase.paise_cited() }
   claim every phase in result { is_faithful(phase, terms, readings) }
   claim share_no_day(result)

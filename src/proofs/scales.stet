@@ -25,4 +25,5 @@ proof fn later_band_starts_higher(scale: RainScale, low: Int, high: Int) {
 pub proof fn longer_spell_pays_no_less(scale: DayScale, shorter: Size, longer: Size) {
   require shorter <= longer
   claim due_for_days(scale, shorter) <= due_for_days(scale, longer)
+  claim paise_for_days(scale, shorter) <= paise_for_days(scale, longer)
 }
