@@ -1,7 +1,9 @@
 // Pays for heavy bursts of rain.
+part proofs/downpours
+
 import ./events { Event, Pays, are_apart }
-import ./gauges { Day, measured_rain }
-import ./scales { RainScale, due_for_rain }
+import ./gauges { Day, hundredths_measured, measured_rain }
+import ./scales { RainScale, due_for_rain, paise_for_rain }
 import ./units { DayCount, Mm, Rupees }
 
 // The scale is read at the rain measured on `over_days` days in a row.
@@ -17,11 +19,43 @@ fn Worth.plus(self, other: Worth) -> Worth {
   Worth { due: @due + other.due, rain: @rain + other.rain }
 }
 
+spec fn DownpourCover.is_earned(self, burst: Event, days: [Day]) -> Bool {
+  burst.cites(days)
+    and burst.days.size == @over_days
+    and burst.due_per_ha.units == paise_for_rain(@scale, hundredths_measured(burst.days))
+    and burst.due_per_ha > 0
+}
+
+// The cover would let a farmer claim for bursts that start at these positions.
+spec fn DownpourCover.allows(self, starts: [Size], days: [Day]) -> Bool {
+  (every start in starts { start + @over_days <= days.size })
+    and are_spaced(starts, @over_days)
+    and (@pays is :each or starts.size <= 1)
+}
+
+spec fn DownpourCover.paise_at(self, start: Int, days: [Day]) -> Int {
+  if start < 0 or start + @over_days > days.size { return 0 }
+  paise_for_rain(@scale, hundredths_measured(days[start..start + @over_days]))
+}
+
+// Each burst is priced by the table, and no other choice of bursts would pay more.
+pub spec fn DownpourCover.gives(self, bursts: [Event], days: [Day]) -> Bool {
+  (every burst in bursts { @is_earned(burst, days) })
+    and are_apart(bursts)
+    and (@pays is :each or bursts.size <= 1)
+    and every other: List<Size> {
+      if @allows(other, days) {
+        other.sum(start => @paise_at(start, days)) <= bursts.sum(burst => burst.due_per_ha.units)
+      }
+    }
+}
+
 // Returns the bursts that pay, in order.
 pub fn DownpourCover.assess(self, days: [Day]) -> List<Event> {
   require @over_days <= days.size
   claim every burst in result { burst.cites(days) and burst.days.size == @over_days }
   claim are_apart(result)
+  claim @gives(result, days)
 
   worths = List.filled_by(days.size - @over_days + 1, start => {
     rain = measured_rain(days[start..start + @over_days])
@@ -33,6 +67,17 @@ pub fn DownpourCover.assess(self, days: [Day]) -> List<Event> {
     :worst => best_single(worths)
   }
 
+  prove every at, worth in worths { worth.due.units == @paise_at(at, days) }
+  prove every other: List<Size> {
+    if @allows(other, days) {
+      other.sum(start => @paise_at(start, days)) == paise_of(other, worths)
+    }
+  } by {
+    if @allows(other, days) {
+      sum_same(other, start => @paise_at(start, days), start => paise_in(worths, start))
+    }
+  }
+
   starts.map(start => Event {
     offset: start,
     days: copy days[start..start + @over_days],
@@ -41,6 +86,12 @@ pub fn DownpourCover.assess(self, days: [Day]) -> List<Event> {
 }
 
 fn best_single(worths: [Worth]) -> List<Size> {
+  claim result.size <= 1
+  claim every start in result { start < worths.size and worths[start].due > 0 }
+  claim every other: List<Size> {
+    if other.size <= 1 { paise_of(other, worths) <= paise_of(result, worths) }
+  }
+
   start = worths.find_max_by(worth => worth) else return []
   if worths[start].due > 0 { [start] } else { [] }
 }
@@ -48,12 +99,27 @@ fn best_single(worths: [Worth]) -> List<Size> {
 // Returns where to start bursts that share no day, so that they pay the most. Taking the heaviest
 // first would be simpler, but it can block two others, and then more rain would pay less.
 fn best_choice(worths: [Worth], length: DayCount) -> List<Size> {
-  claim every start in result { start < worths.size }
+  claim every start in result { start < worths.size and worths[start].due > 0 }
   claim are_spaced(result, length)
+  claim every other: List<Size> {
+    if are_spaced(other, length) { paise_of(other, worths) <= paise_of(result, worths) }
+  } by {
+    if are_spaced(other, length) { no_choice_pays_more(other, worths, length, 0) }
+  }
 
   // The most that the bursts from each position onward can be worth.
   var best_from = List.filled(worths.size + length, Worth {})
   for at, worth in reverse worths {
+    invariant best_from.size == worths.size + length
+    invariant every from in at..best_from.size {
+      best_from[from].due.units == most_from(worths, length, from)
+    }
+
+    invariant every from in at..worths.size {
+      best_from[from] == best_from[from + 1]
+        or takes(worths[from], best_from[from + length], best_from[from])
+    }
+
     best_from[at] = best_from[at + 1]
     with_this = worth.plus(best_from[at + length])
     if worth.due > 0 and with_this > best_from[at] { best_from[at] = with_this }
@@ -61,6 +127,9 @@ fn best_choice(worths: [Worth], length: DayCount) -> List<Size> {
 
   var starts = List<Size>(), at = 0
   while at < worths.size {
+    invariant paise_of(starts, worths) + most_from(worths, length, at)
+      == most_from(worths, length, 0)
+
     if worths[at].due > 0 and worths[at].plus(best_from[at + length]) == best_from[at] {
       starts.push(at)
       at += length

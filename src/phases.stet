@@ -57,7 +57,9 @@ pub spec fn PhaseStatement.counts_no_gap_as_dry(self, dry_below: Depth) -> Bool 
 // Each of the phase's covers pays just what its table gives, and a cover that it lacks pays
 // nothing.
 pub spec fn Phase.gives(self, found: PhaseStatement, dry_below: Depth) -> Bool {
-  @gives_shortfall(found, dry_below) and @gives_dry_spells(found, dry_below)
+  @gives_shortfall(found, dry_below)
+    and @gives_dry_spells(found, dry_below)
+    and @gives_downpours(found)
 }
 
 spec fn Phase.gives_shortfall(self, found: PhaseStatement, dry_below: Depth) -> Bool {
@@ -68,6 +70,11 @@ spec fn Phase.gives_shortfall(self, found: PhaseStatement, dry_below: Depth) -> 
 spec fn Phase.gives_dry_spells(self, found: PhaseStatement, dry_below: Depth) -> Bool {
   cover = @dry_spell else return found.dry_spells.is_empty()
   cover.gives(found.dry_spells, found.days, dry_below)
+}
+
+spec fn Phase.gives_downpours(self, found: PhaseStatement) -> Bool {
+  cover = @downpour else return found.downpours.is_empty()
+  cover.gives(found.downpours, found.days)
 }
 
 pub fn Phase.assess(self, days: [Day], dry_below: Depth) -> PhaseStatement {
