@@ -62,9 +62,11 @@ pub fn days_from(readings: Readings, first: Int, count: Size, max_daily: Depth) 
   })
 }
 
-pub spec fn hundredths_measured(days: [Day]) -> Int {
-  days.sum(day => if day.rain is :main(depth) | :backup(depth) { depth.units } else { 0 })
+pub spec fn Day.hundredths(self) -> Int {
+  if @rain is :main(depth) | :backup(depth) { depth.units } else { 0 }
 }
+
+pub spec fn hundredths_measured(days: [Day]) -> Int { days.sum(day => day.hundredths()) }
 
 // The rain that is known to have fallen. More may have, if any of the days is missing.
 pub fn measured_rain(days: [Day]) -> TotalDepth {

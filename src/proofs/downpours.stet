@@ -1,5 +1,51 @@
 part of downpours
 
+// A farmer never loses on this cover because more rain was measured, on any of the days.
+pub proof fn more_rain_pays_no_less(
+  cover: DownpourCover,
+  days: [Day],
+  bursts: [Event],
+  wetter: [Day],
+  wetter_bursts: [Event],
+) {
+  require wetter.size == days.size,
+    every at, day in days { day.hundredths() <= wetter[at].hundredths() }
+  require cover.gives(bursts, days), cover.gives(wetter_bursts, wetter)
+  claim bursts.sum(burst => burst.due_per_ha.units)
+    <= wetter_bursts.sum(burst => burst.due_per_ha.units)
+
+  // The same bursts could still be claimed, and each pays at least what it did.
+  spec same = bursts.map(burst => burst.offset)
+  prove cover.allows(same, wetter)
+  prove every burst in bursts {
+    burst.due_per_ha.units <= cover.paise_at(burst.offset, wetter)
+  } by {
+    wetter_burst_pays_no_less(
+      cover,
+      days[burst.offset..burst.end()],
+      wetter[burst.offset..burst.end()],
+    )
+  }
+
+  prove bursts.sum(burst => burst.due_per_ha.units)
+    <= same.sum(start => cover.paise_at(start, wetter))
+}
+
+proof fn wetter_burst_pays_no_less(cover: DownpourCover, days: [Day], wetter: [Day]) {
+  require wetter.size == days.size <= 1000,
+    every at, day in days { day.hundredths() <= wetter[at].hundredths() }
+  claim paise_for_rain(cover.scale, hundredths_measured(days))
+    <= paise_for_rain(cover.scale, hundredths_measured(wetter))
+
+  prove 0 <= hundredths_measured(days) <= hundredths_measured(wetter) <= 10_000_000 * wetter.size
+
+  scales.more_millimetres_pay_no_less(
+    cover.scale,
+    Mm.units(hundredths_measured(days)),
+    Mm.units(hundredths_measured(wetter)),
+  )
+}
+
 spec fn paise_in(worths: [Worth], at: Int) -> Int {
   if 0 <= at < worths.size { worths[at].due.units } else { 0 }
 }

@@ -4,6 +4,7 @@ part of scales
 pub proof fn more_millimetres_pay_no_less(scale: RainScale, less: TotalDepth, more: TotalDepth) {
   require less <= more
   claim due_for_rain(scale, less) <= due_for_rain(scale, more)
+  claim paise_for_rain(scale, less.units) <= paise_for_rain(scale, more.units)
 
   if scale.find_last_where(band => band.from_mm <= less) is some(low)
       and scale.find_last_where(band => band.from_mm <= more) is some(high) {
