@@ -4,7 +4,7 @@ part proofs/downpours
 import ./events { Event, Pays, are_apart }
 import ./gauges { Day, hundredths_measured, measured_rain }
 import ./scales { RainScale, due_for_rain, paise_for_rain }
-import ./units { DayCount, Mm, Rupees }
+import ./units { DayCount, Mm, Rupees, most_days, most_hundredths_a_day, most_paise_a_day }
 
 // The scale is read at the rain measured on `over_days` days in a row.
 pub data DownpourCover { over_days: DayCount, pays: Pays, scale: RainScale }
@@ -52,7 +52,10 @@ pub spec fn DownpourCover.gives(self, bursts: [Event], days: [Day]) -> Bool {
 
 // Returns the bursts that pay, in order.
 pub fn DownpourCover.assess(self, days: [Day]) -> List<Event> {
-  require @over_days <= days.size
+  require @over_days <= days.size <= most_days
+  claim never panics
+  claim every burst in result { burst.due_per_ha.units <= most_paise_a_day * burst.days.size }
+
   claim every burst in result { burst.cites(days) and burst.days.size == @over_days }
   claim are_apart(result)
   claim @gives(result, days)
@@ -99,6 +102,13 @@ fn best_single(worths: [Worth]) -> List<Size> {
 // Returns where to start bursts that share no day, so that they pay the most. Taking the heaviest
 // first would be simpler, but it can block two others, and then more rain would pay less.
 fn best_choice(worths: [Worth], length: DayCount) -> List<Size> {
+  proved require worths.size + length - 1 <= most_days
+  proved require every worth in worths {
+    0 <= worth.due.units <= most_paise_a_day * length
+      and 0 <= worth.rain.units <= most_hundredths_a_day * most_days
+  }
+
+  claim never panics
   claim every start in result { start < worths.size and worths[start].due > 0 }
   claim are_spaced(result, length)
   claim every other: List<Size> {
@@ -111,6 +121,11 @@ fn best_choice(worths: [Worth], length: DayCount) -> List<Size> {
   var best_from = List.filled(worths.size + length, Worth {})
   for at, worth in reverse worths {
     invariant best_from.size == worths.size + length
+    invariant every from, best in best_from {
+      0 <= best.due.units <= most_paise_a_day * (best_from.size - from)
+        and 0 <= best.rain.units <= most_hundredths_a_day * most_days * (best_from.size - from)
+    }
+
     invariant every from in at..best_from.size {
       best_from[from].due.units == most_from(worths, length, from)
     }

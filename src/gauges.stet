@@ -1,6 +1,6 @@
 // What the two gauges reported, and which report counts for each day.
 import time { Date }
-import ./units { Depth, Mm, TotalDepth }
+import ./units { Depth, Mm, TotalDepth, most_days, most_hundredths_a_day }
 
 // One day's totals as they were supplied, which may be nonsense such as -999.
 pub data Report { main: Mm?, backup: Mm? }
@@ -70,10 +70,15 @@ pub spec fn hundredths_measured(days: [Day]) -> Int { days.sum(day => day.hundre
 
 // The rain that is known to have fallen. More may have, if any of the days is missing.
 pub fn measured_rain(days: [Day]) -> TotalDepth {
+  require days.size <= most_days
+  claim never panics
   claim result.units == hundredths_measured(days)
+  claim result.units <= most_hundredths_a_day * days.size
 
   var total: Mm = 0
-  for day in days {
+  for at, day in days {
+    invariant 0 <= total.units <= most_hundredths_a_day * at
+
     if day.rain.depth() is some(depth) { total += depth }
   }
 

@@ -4,7 +4,7 @@ import ./dry_spells { DrySpellCover }
 import ./events { Event, are_apart }
 import ./gauges { Day, hundredths_measured }
 import ./shortfall { Shortfall, ShortfallCover }
-import ./units { Amount, DayCount, Depth, Rate, Rupees }
+import ./units { Amount, DayCount, Depth, Rate, Rupees, most_days, most_paise_a_day }
 
 pub data Phase {
   name: Text,
@@ -79,6 +79,7 @@ spec fn Phase.gives_downpours(self, found: PhaseStatement) -> Bool {
 
 pub fn Phase.assess(self, days: [Day], dry_below: Depth) -> PhaseStatement {
   require days.size == @days
+  claim never panics
   claim result.name == @name, result.days == days
   claim result.paid_per_ha.units == min(result.paise_cited(), @cap_per_ha.units)
   claim result.due_per_ha.units == result.paise_cited()
@@ -89,6 +90,8 @@ pub fn Phase.assess(self, days: [Day], dry_below: Depth) -> PhaseStatement {
   short = @shortfall.map(cover => cover.assess(days, dry_below))
   spells = @dry_spell.map(cover => cover.assess(days, dry_below)) else []
   bursts = @downpour.map(cover => cover.assess(days)) else []
+  proof events.total_is_bounded(spells, days.size)
+  proof events.total_is_bounded(bursts, days.size)
   due_per_ha = (short?.due_per_ha else 0) + total_due(spells) + total_due(bursts)
   PhaseStatement {
     name: @name,
@@ -102,6 +105,8 @@ pub fn Phase.assess(self, days: [Day], dry_below: Depth) -> PhaseStatement {
 }
 
 fn total_due(found: [Event]) -> Rupees {
+  proved require found.sum(event => event.due_per_ha.units) <= most_paise_a_day * most_days
+  claim never panics
   claim result.units == found.sum(event => event.due_per_ha.units)
 
   found.sum(event => Rupees(event.due_per_ha))

@@ -42,6 +42,8 @@ pub spec fn paise_for_rain(scale: [Band], hundredths_mm: Int) -> Int {
 
 // No shortfall, or no rain, earns nothing, even on a scale that starts at 0 mm.
 pub fn due_for_rain(scale: [Band], measured: TotalDepth) -> Amount {
+  claim never panics
+  claim result.units <= 10_000_000_000 + 100_000_000 * measured.units  // Both Rates at their limit.
   claim result.units == paise_for_rain(scale, measured.units)
   claim if measured == 0 or scale.all(band => measured < band.from_mm) { result == 0 }
   claim every at, band in scale {

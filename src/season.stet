@@ -20,6 +20,10 @@ pub data Statement {
 Statement is Json
 
 pub fn settle(terms: Policy, readings: Readings, area: Area) -> Statement {
+  // Every valid policy gets a statement, whatever the readings are.
+  claim never panics
+  claim terminates
+
   // The payout never exceeds the sum insured, or a cap.
   claim result.sum_insured.units == exact_paise(terms.sum_insured_per_ha.units, area)
   claim result.payout <= result.sum_insured

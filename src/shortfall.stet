@@ -1,7 +1,7 @@
 // Pays for a phase that got less rain than the crop needed.
 import ./gauges { Day, hundredths_measured, measured_rain }
 import ./scales { RainScale, due_for_rain, paise_for_rain }
-import ./units { Amount, Depth, Mm, TotalDepth }
+import ./units { Amount, Depth, Mm, TotalDepth, most_days, most_paise_a_day }
 
 // The scale is read at the millimetres by which the phase fell short of `need_mm`.
 pub data ShortfallCover { need_mm: Depth, scale: RainScale }
@@ -29,7 +29,9 @@ pub spec fn ShortfallCover.gives(self, found: Shortfall, days: [Day], dry_below:
 }
 
 pub fn ShortfallCover.assess(self, days: [Day], dry_below: Depth) -> Shortfall {
-  require not days.is_empty()
+  require 1 <= days.size <= most_days
+  claim never panics
+  claim result.due_per_ha.units <= most_paise_a_day
   claim @gives(result, days, dry_below)
 
   spec gaps = days.count(day => day.rain is :missing)

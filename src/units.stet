@@ -8,7 +8,8 @@ pub type Mm = Decimal(2)
 pub type Depth = Mm where 0 <= it <= 100_000
 
 // The length of a phase, or of anything inside one.
-pub type DayCount = Int where 1 <= it <= 1000
+pub const most_days = 1000
+pub type DayCount = Int where 1 <= it <= most_days
 
 // The rain of a DayCount of days.
 pub type TotalDepth = Mm where 0 <= it <= 100_000_000
@@ -23,3 +24,8 @@ pub type Rate = Rupees where 0 <= it <= 100_000_000
 
 pub type Hectares = Decimal(4)
 pub type Area = Hectares where 0 < it <= 100_000_000
+
+// The proofs that nothing overflows use these bounds, which follow from the limits above. The
+// second is for each day's rain that a scale is read at, and has room to spare.
+pub const most_hundredths_a_day = 10_000_000
+pub const most_paise_a_day = 2_000_000_000_000_000

@@ -32,12 +32,15 @@ pub proof fn more_rain_pays_no_less(
 }
 
 proof fn wetter_burst_pays_no_less(cover: DownpourCover, days: [Day], wetter: [Day]) {
-  require wetter.size == days.size <= 1000,
+  require wetter.size == days.size <= most_days,
     every at, day in days { day.hundredths() <= wetter[at].hundredths() }
   claim paise_for_rain(cover.scale, hundredths_measured(days))
     <= paise_for_rain(cover.scale, hundredths_measured(wetter))
 
-  prove 0 <= hundredths_measured(days) <= hundredths_measured(wetter) <= 10_000_000 * wetter.size
+  prove 0
+    <= hundredths_measured(days)
+    <= hundredths_measured(wetter)
+    <= most_hundredths_a_day * wetter.size
 
   scales.more_millimetres_pay_no_less(
     cover.scale,
