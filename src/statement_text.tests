@@ -2,7 +2,9 @@ import ./gauge_csv { parse_readings }
 import ./gauges { Readings, Report }
 import ./helpers { june }
 import ./policy { Policy, parse_policy }
+import ./samples
 import ./season { settle }
+import ./units { Hectares }
 
 const groundnut: Str = embed "../examples/groundnut.json"
 const readings_csv: Str = embed "../examples/readings.csv"
@@ -34,4 +36,123 @@ test "a name can't add a line to the statement" {
 test "dates in a row are listed as a range" {
   expect note("Days", [june(1), june(30), june(31), june(33)])
     == "  Days: 2026-06-01, 2026-06-30 to 2026-07-01, 2026-07-03\n"
+}
+
+// What a reader gets from a line: its words, its numbers in hundredths, and every date that it
+// names.
+data Line { words: Text, numbers: List<Int> = [], dates: List<Date> = [] }
+
+fn read_line(text: Str) -> Line {
+  var words = List<Text>(), numbers = List<Int>(), dates = List<Date>(), in_range = false
+  for word in text.replace(",", "").words() {
+    if Date.parse(word) is some(date) {
+      if in_range and dates.pop() is some(first) {
+        dates += first.through(date)
+      } else {
+        dates.push(date)
+      }
+    } else if Rupees.read(word) is some(number) {
+      numbers.push(number.units)
+    } else if word != "to" {
+      words.push(word)
+    }
+
+    in_range = word == "to"
+  }
+
+  Line { words: words.join(" "), numbers, dates }
+}
+
+fn dates_of(days: [Day]) -> List<Date> { days.map(day => day.date) }
+
+fn rain_of(days: [Day]) -> Int { days.sum(day => day.rain.depth()?.units else 0) }
+
+fn listing(words: Str, dates: [Date]) -> List<Line> {
+  if dates.is_empty() { [] } else { [Line { words, dates }] }
+}
+
+fn backup_listing(days: [Day]) -> List<Line> {
+  listing("Backup gauge:", dates_of(days.filter(day => day.rain is :backup(_))))
+}
+
+fn total_lines(words: Str, due: Rupees, paid: Rupees) -> List<Line> {
+  var lines: List<Line> = [Line { words, numbers: [due.units] }]
+  if paid != due {
+    lines.push(Line { words: "Capped at", numbers: [paid.units] })
+  }
+
+  lines
+}
+
+fn sowing_lines(sown: Sowing) -> List<Line> {
+  var lines = List<Line>()
+  if sown.rain is some(days) {
+    lines.push(Line { words: "Sowing rain of mm", numbers: [rain_of(days)], dates: dates_of(days) })
+    lines += backup_listing(days)
+  } else {
+    words = "No sowing rain was measured by so the phases start the next day"
+    lines.push(Line { words, dates: [sown.date] })
+  }
+
+  lines + listing("Sowing may have been earlier. No reading:", sown.missing)
+}
+
+fn shortfall_lines(short: Shortfall, days: [Day]) -> List<Line> {
+  var working = Line {
+    words: "mm needed mm measured",
+    numbers: [short.need_mm.units, short.measured_mm.units],
+  }
+
+  if days.any(day => day.rain is :missing) {
+    working.words += " mm credited for missing readings"
+    working.numbers.push(short.credited_mm.units)
+  }
+
+  if short.short_mm == 0 {
+    return [Line { words: "No shortfall", numbers: [0] }, working]
+  }
+
+  numbers: List<Int> = [short.short_mm.units, short.due_per_ha.units]
+  [Line { words: "Shortfall of mm", numbers, dates: dates_of(days) }, working]
+}
+
+fn phase_lines(phase: PhaseStatement, number: Int) -> List<Line> {
+  var lines: List<Line> = [
+    Line { words: "Phase Rs per ha", numbers: [100 * number], dates: dates_of(phase.days) },
+  ]
+  lines += backup_listing(phase.days)
+  lines += listing("No reading:", dates_of(phase.days.filter(day => day.rain is :missing)))
+  if phase.shortfall is some(short) { lines += shortfall_lines(short, phase.days) }
+
+  lines += phase.dry_spells.map(spell => Line {
+    words: if spell.days.size == 1 { "Dry spell of day" } else { "Dry spell of days" },
+    numbers: [100 * spell.days.size, spell.due_per_ha.units],
+    dates: dates_of(spell.days),
+  })
+
+  lines += phase.downpours.map(burst => Line {
+    words: "Downpour of mm",
+    numbers: [rain_of(burst.days), burst.due_per_ha.units],
+    dates: dates_of(burst.days),
+  })
+
+  lines + total_lines("Phase total", phase.due_per_ha, phase.paid_per_ha)
+}
+
+test "the text gives every payment with its days, and nothing else" (seed: u32) {
+  sample = samples.draw(seed)
+  statement = settle(sample.terms, sample.readings, sample.area)
+  text = describe(statement)
+  lines = text.lines().filter(line => not line.is_empty())
+
+  var body = sowing_lines(statement.sowing)
+  for at, phase in statement.phases { body += phase_lines(phase, at + 1) }
+  body += total_lines("Season total", statement.due_per_ha, statement.paid_per_ha)
+  expect lines[2..lines.size - 1].map(line => read_line(line)) == body
+
+  (area, insured) = lines[1].cut_text(" ha, insured for Rs ")
+  expect Hectares.read(area) == sample.area
+  expect read_line(insured else "").numbers == [statement.sum_insured.units]
+  payout = lines[lines.size - 1].strip_prefix("Payout for {area} ha: Rs ")
+  expect read_line(payout else "").numbers == [statement.payout.units]
 }
