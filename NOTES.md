@@ -40,8 +40,10 @@ The spec is silent on these, and each changes what a farmer is paid.
   pay nothing aren't listed.
 - A shortfall or a downpour of 0 mm pays nothing, even on a scale that starts at 0.
 - Readings are refused if a date has two rows that differ, or a number can't be read exactly, such
-  as `1O` or `2.499`. Rows and columns may be in any order, and other columns are ignored.
-- A policy is refused if it has an unknown field, a scale that is out of order or dips, or a
-  downpour that is longer than its phase.
+  as `1O` or `2.499`. So is a reading that isn't in ASCII, such as `—`, a row with too few or too
+  many cells, and a column name that's used twice.
+- Rows and columns may be in any order, and other columns are ignored.
+- A policy is refused if it has an unknown or repeated field, a scale that is out of order or dips,
+  or a downpour that is longer than its phase.
 - So that the arithmetic stays exact, a policy's amounts are at most Rs 100,000,000, its depths
   100,000 mm, each phase and the sowing window 1,000 days, and the area 100,000,000 ha.

@@ -34,7 +34,7 @@ fn statement_for(policy_json: Str, readings_csv: Str) -> Text {
 A CSV file with the columns `date` (YYYY-MM-DD), `main_mm` and `backup_mm`.
 
 - A reading is valid from 0 to the policy's `max_daily_mm`. `NIL`, `T`, `TR` and `trace` are 0 mm.
-- A blank, any other word such as `NA`, or a number such as `-999` is no valid reading.
+- A blank, any other word in ASCII such as `NA`, or a number such as `-999` is no valid reading.
 - A day is missing if neither gauge has a valid reading, or the file has no row for it. It ends a
   dry spell, and is credited with rain in a shortfall. It adds nothing toward sowing rain or a
   downpour, which have to be measured. [NOTES.md](NOTES.md) has the reasons.

@@ -43,3 +43,28 @@ test "a malformed file is refused at its line" {
 
   expect parse_readings("") fails ReadingsError { line: 1, reason: :no_column(:date) }
 }
+
+fn complaint(text: Str) -> Text {
+  _ = parse_readings(text) catch e { return "{e}" }
+  "accepted"
+}
+
+test "a refusal says where the fault is, and what to mend" {
+  header = "date,main_mm,backup_mm"
+  expect complaint("date,main_mm\n") == "line 1: there is no column named backup_mm"
+  expect complaint("{header}\n1/6/2026,1,1")
+    == "line 2: date must be a day of the calendar, written as YYYY-MM-DD"
+  expect complaint("{header}\n2026-06-01,1,1O")
+    == "line 2: backup_mm must be a number with at most two decimal places"
+  expect complaint("{header}\n2026-06-01,1")
+    == "line 2: a row has a different number of cells than the header"
+}
+
+test "a column can't be given twice, since either might be the gauge's" {
+  expect complaint("date,main_mm,backup_mm,Main_mm\n2026-06-01,0,0,50")
+    == "line 1: two columns have the same name"
+}
+
+test "a mark outside ASCII is refused, since it may be a number in another script" {
+  expect main_cell(each("—", "शून्य")) fails ReadingsError { line: 2, reason: :bad_number(:main_mm) }
+}

@@ -1,5 +1,8 @@
 // These tests run the real main on a simulated machine.
 import server/scenarios { CommandResult, run_command, start_command, write_file }
+import ./gauges { Readings }
+import ./samples
+import ./units { Mm }
 
 const groundnut: Str = embed "../examples/groundnut.json"
 const gauge_rows: Str = embed "../examples/readings.csv"
@@ -25,6 +28,27 @@ test "the JSON statement has the reading of each day that it cites" with scenari
   })
 }
 
+fn csv_cell(reading: Mm?) -> Text {
+  if reading is some(mm) { "{mm}" } else { "NA" }
+}
+
+fn as_csv(readings: Readings) -> Text {
+  rows = readings.map((date, gauge) => "{date},{csv_cell(gauge.main)},{csv_cell(gauge.backup)}\n")
+  "date,main_mm,backup_mm\n{rows.join("")}"
+}
+
+test "a season's files give the statement that the library gives" (seed: u32) with scenarios {
+  sample = samples.draw(seed)
+  statement = settle(sample.terms, sample.readings, sample.area)
+  with_tool(() => {
+    write_file("policy", json.encode(sample.terms))
+    write_file("rain", as_csv(sample.readings))
+    command = "policy rain --area {sample.area}"
+    expect run_command(command) == CommandResult { stdout: describe(statement) }
+    expect json.decode<season.Statement>(run_command("{command} --json").stdout) == statement
+  })
+}
+
 test "invalid input exits with 1, and prints no statement" with scenarios {
   with_tool(() => {
     write_file("rain", gauge_rows + "2026-06-10,9,9\n")
@@ -44,6 +68,8 @@ test "invalid input exits with 1, and prints no statement" with scenarios {
 test "a missing file or a bad area exits with 2" with scenarios {
   with_tool(() => {
     expect run_command("policy x --area 1")
+      == CommandResult { exit_code: 2, stderr: "monsoon: \"x\": no such file or folder\n" }
+    expect run_command("x rain --area 1")
       == CommandResult { exit_code: 2, stderr: "monsoon: \"x\": no such file or folder\n" }
     for area in ["", "--area 0", "--area -1", "--area 0.00001", "--area 100000001"] {
       expect run_command("policy rain {area}").exit_code == 2

@@ -16,6 +16,10 @@ test "a misspelled cover is refused" {
   expect refusal("dry_spell", "dryspell").contains("dryspell isn't allowed here")
 }
 
+test "a field that is given twice is refused" {
+  expect refusal(`"days": 20`, `"days": 20, "days": 2`) == `"phases[0].days": appears twice`
+}
+
 test "a number that is out of range or too fine is refused" {
   expect refusal("30000", "-1") == `"sum_insured_per_ha": must be 0 to 100000000`
   expect refusal(`"days": 20`, `"days": 0`) == `"phases[0].days": must be 1 to 1000`
