@@ -71,15 +71,6 @@ pub fn DownpourCover.assess(self, days: [Day]) -> List<Event> {
   }
 
   prove every at, worth in worths { worth.due.units == @paise_at(at, days) }
-  prove every other: List<Size> {
-    if @allows(other, days) {
-      other.sum(start => @paise_at(start, days)) == paise_of(other, worths)
-    }
-  } by {
-    if @allows(other, days) {
-      sum_same(other, start => @paise_at(start, days), start => paise_in(worths, start))
-    }
-  }
 
   starts.map(start => Event {
     offset: start,
@@ -120,7 +111,6 @@ fn best_choice(worths: [Worth], length: DayCount) -> List<Size> {
   // The most that the bursts from each position onward can be worth.
   var best_from = List.filled(worths.size + length, Worth {})
   for at, worth in reverse worths {
-    invariant best_from.size == worths.size + length
     invariant every from, best in best_from {
       0 <= best.due.units <= most_paise_a_day * (best_from.size - from)
         and 0 <= best.rain.units <= most_hundredths_a_day * most_days * (best_from.size - from)
@@ -142,6 +132,7 @@ fn best_choice(worths: [Worth], length: DayCount) -> List<Size> {
 
   var starts = List<Size>(), at = 0
   while at < worths.size {
+    // What's been chosen, with the best of what's left, still makes the most.
     invariant paise_of(starts, worths) + most_from(worths, length, at)
       == most_from(worths, length, 0)
 

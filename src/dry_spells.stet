@@ -92,6 +92,8 @@ fn DrySpellCover.each_spell(self, days: [Day], dry_below: Depth) -> List<Event> 
   while start < days.size {
     invariant every spell in spells { @is_earned(spell, days, dry_below) and spell.end() <= start }
     invariant start == 0 or start > days.size or not was_measured_dry(days[start - 1], dry_below)
+
+    // No run that starts among the days already passed has been overlooked.
     invariant every from in 0..start {
       every to in 0..=days.size {
         if @is_paying_run(days, from, to, dry_below) { lists_run(spells, from, to) }

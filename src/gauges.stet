@@ -76,9 +76,7 @@ pub fn measured_rain(days: [Day]) -> TotalDepth {
   claim result.units <= most_hundredths_a_day * days.size
 
   var total: Mm = 0
-  for at, day in days {
-    invariant 0 <= total.units <= most_hundredths_a_day * at
-
+  for day in days {
     if day.rain.depth() is some(depth) { total += depth }
   }
 

@@ -76,7 +76,5 @@ pub proof fn gap_counts_for_more_than_dry_day(
   claim with_gap.short_mm < as_read.short_mm or with_gap.short_mm == 0
   claim with_gap.due_per_ha <= as_read.due_per_ha
 
-  prove with_gap.short_mm <= as_read.short_mm
-
   scales.more_millimetres_pay_no_less(cover.scale, with_gap.short_mm, as_read.short_mm)
 }

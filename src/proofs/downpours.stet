@@ -27,6 +27,7 @@ pub proof fn more_rain_pays_no_less(
     )
   }
 
+  // So that choice pays no less, and the one that's made can't be worse than it.
   prove bursts.sum(burst => burst.due_per_ha.units)
     <= same.sum(start => cover.paise_at(start, wetter))
 }
@@ -57,6 +58,7 @@ spec fn paise_of(starts: [Size], worths: [Worth]) -> Int {
   starts.sum(start => paise_in(worths, start))
 }
 
+// `best` comes from taking this burst, and then the best of what starts after it.
 spec fn takes(worth: Worth, after: Worth, best: Worth) -> Bool {
   worth.due > 0
     and best.due.units == worth.due.units + after.due.units
@@ -90,6 +92,8 @@ proof fn no_choice_pays_more(starts: [Size], worths: [Worth], length: DayCount, 
 
   if starts.first() is some(first) {
     no_choice_pays_more(starts[1..], worths, length, first + length)
+
+    // Passing over the days before the first burst, or that burst's own, can't raise the most.
     later_pays_no_more(worths, length, at, first)
     later_pays_no_more(worths, length, first, first + length)
   }
