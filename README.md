@@ -59,22 +59,58 @@ Money is in rupees for each hectare. Money and rain have up to two decimal place
 
 ## What's proved
 
-For every statement that `settle` returns:
+For any valid policy, readings and area, `settle` ends without a panic or an overflow, and all of
+this is true of its statement:
 
-- No dry spell includes a missing day, and a shortfall credits each missing day with more rain than
-  a dry day has.
-- A phase's day uses the backup gauge exactly when only the backup has a valid reading.
-- No date is in two phases.
-- The payout never exceeds the sum insured. A phase pays the total of its cited payments up to its
-  cap, and the season pays the total of its phases up to its own, times the area.
-- Each dry spell and downpour cites days of its own phase, and no two on one scale share a day.
+- **Gauges.** In the sowing window and in every phase, a day uses the backup gauge exactly when only
+  the backup has a valid reading, and is missing exactly when neither has.
+- **Sowing.** It's on the first day of the window that the measured rain was enough, and cites that
+  rain. Failing that, it's on the day the window closes. It names the window's missing days before
+  that date, and no others.
+- **Phases.** Each has the policy's length. They follow one another from the day after sowing, and
+  no date is in two of them.
+- **Shortfalls.** Each pays what its table gives for the need, less the measured rain and the credit
+  for missing days. Each is credited with its share of the need, and with at least `dry_below_mm`.
+  A phase with no readings has no shortfall payment.
+- **Dry spells.** Each is a whole run of its phase's days that were all measured below
+  `dry_below_mm`, so none was missing, and pays what its table gives. Under `each`, every run that
+  earns something is listed. Under `worst`, it's the longest of those, and the earliest of equals.
+- **Downpours.** Each is `over_days` of its phase's days in a row, and pays what its table gives for
+  their measured rain. No other choice of downpours that the cover allows would pay more.
+- **No double payment.** No two events on one scale share a day, a `worst` cover pays for at most
+  one, and a cover that the phase lacks pays nothing.
+- **Totals.** A phase pays the total of its cited payments up to its cap. The season pays the total
+  of its phases up to its own, times the area, and never more than the sum insured.
 
-It's also proved that a scale pays by the last row reached, and never less for a larger measurement.
+These are proved too:
+
+- A scale pays by the last row reached, and never less for a larger measurement.
+- Had a dry day's reading been lost, that phase's shortfall would be smaller, unless it was none
+  already, and would pay no more.
+- More measured rain on a phase's days never earns less for its downpours.
+
+## Where the proofs stop
+
+- They start from a `Policy` and `Readings`, and end at the `Statement`. Files and printing are
+  outside them, and so is running out of memory.
+- They show that the rules above are followed. Where the spec is silent, those rules are the choices
+  in NOTES.md. For one, a missing day adds no rain toward sowing or a downpour.
+- The proofs about a lost reading and about more rain compare one cover on one phase, and not whole
+  seasons. Rain in the sowing window can move the sowing date, and with it every phase.
+
+## What's checked at run time
+
+A policy's and an area's limits, such as that a scale rises and that the season ends by the year
+9999, are checked as each value is read or built. Bad input is refused, and a bad value that's built
+in code panics. The proofs rely on those checks.
 
 ## What's only tested
 
-- That the phases start on the right day, that no dry spell or downpour is overlooked, and that
-  downpours are chosen and priced rightly. Generated seasons are compared with a separate model.
-- Reading CSV and JSON, writing the statement, and the command.
-- That `settle` doesn't stop on an overflow. Ranges are checked as input is read, arithmetic is
-  checked at run time, and a script settles a season with every number at its limit.
+- Which downpours are cited when several choices pay the same, and that missing dates are listed
+  once each, in order. Whole statements are compared with a separate slow model, on generated
+  policies, scales, readings and areas. Their phases last up to 10 days.
+- Reading CSV and JSON, and which inputs are accepted or refused.
+- Writing the statement. On generated seasons, the text is read back for each payment and its days,
+  and the command's text and JSON are compared with the library's statement.
+- The command's exit codes, and that the built program settles a season with every number at its
+  limit.
