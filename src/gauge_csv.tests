@@ -68,3 +68,15 @@ test "a column can't be given twice, since either might be the gauge's" {
 test "a mark outside ASCII is refused, since it may be a number in another script" {
   expect main_cell(each("—", "शून्य")) fails ReadingsError { line: 2, reason: :bad_number(:main_mm) }
 }
+
+test "ditto marks can't swallow a row" {
+  text = """
+    date,station,main_mm,backup_mm
+    2026-06-01,Anantapur,0,0
+    2026-06-02,",0,0
+    2026-06-03,",90,90
+    """
+
+  expect complaint(text)
+    == "line 3: a quotation mark joins this row to a later one, so remove any ditto marks"
+}
