@@ -80,3 +80,38 @@ test "ditto marks can't swallow a row" {
   expect complaint(text)
     == "line 3: a quotation mark joins this row to a later one, so remove any ditto marks"
 }
+
+// What a monitor may write in a column of their own, and whether it's a whole cell of CSV.
+table Remark | written: Str                          | is_whole: Bool {
+  blank      | ""                                    | true
+  plain      | "Anantapur"                           | true
+  dated      | "\"checked,2026-05-30,by hand\""      | true
+  two_lines  | "\"blocked, cleared\non 2026-05-30\"" | true
+  escaped    | "\"\"\"\""                            | true
+  ditto      | "\""                                  | false
+  opening    | "\"funnel"                            | false
+  closing    | "8\""                                 | false
+}
+
+type Position = Int where 0 <= it <= 3
+
+fn with_remark(take cells: List<Text>, at: Position, remark: Remark) -> Text {
+  cells.insert(at, remark.written)
+  cells.join(",")
+}
+
+test "a file that's accepted gives each day its own row" (at: Position, remarks: [Remark; 4]) {
+  var lines: List<Text> = [with_remark(["date", "main_mm", "backup_mm"], at, remarks[0])]
+  var written = Readings()
+  for day in 1..remarks.size {
+    lines.push(with_remark(["{june(day)}", "{day}", "{10 * day}"], at, remarks[day]))
+    written[june(day)] = Report { main: Mm(day), backup: Mm(10 * day) }
+  }
+
+  readings = parse_readings(lines.join(each("\n", "\r\n"))) catch _ {
+    expect remarks.any(remark => not remark.is_whole)
+    return
+  }
+
+  expect readings == written
+}
