@@ -42,6 +42,8 @@ The spec is silent on these, and each changes what a farmer is paid.
 - Readings are refused if a date has two rows that differ, or a number can't be read exactly, such
   as `1O` or `2.499`. So is a reading that isn't in ASCII, such as `—`, a row with too few or too
   many cells, and a column name that's used twice.
+- Readings are refused if stray quotes, such as ditto marks, join rows together. A quoted remark may
+  run over several lines, unless a date stands alone in it between commas or line ends.
 - Rows and columns may be in any order, and other columns are ignored.
 - A policy is refused if it has an unknown or repeated field, a scale that is out of order or dips,
   or a downpour that is longer than its phase.

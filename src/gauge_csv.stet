@@ -9,6 +9,7 @@ pub data ReadingsError { line: Size, reason: Reason }
 pub type Reason =
   | not_csv(csv.ErrorKind)
   | no_column(Column)
+  | joined_rows
   | bad_date
   | bad_number(Column)
   | conflict(Date)
@@ -20,6 +21,7 @@ ReadingsError is Shown {
     why: Text = match @reason {
       :not_csv(kind) => "{kind.message()}"
       :no_column(column) => "there is no column named {column.name}"
+      :joined_rows => "a quotation mark joins this row to a later one, so remove any ditto marks"
       :bad_date => "date must be a day of the calendar, written as YYYY-MM-DD"
       :bad_number(column) => "{column.name} must be a number with at most two decimal places"
       :conflict(date) => "{date} already has different readings"
@@ -38,12 +40,14 @@ pub fn parse_readings(text: Str) -> Readings {
 fn read_rows(text: Str) -> Readings {
   var reader = csv.named_reader(text, ',')
   reader.rename_columns(name => name.trim().lower_ascii())
+  if joins_rows(reader.names) { fail refusal(reader, :joined_rows) }
   for column in Column.all {
     if not reader.names.has(column.name) { fail refusal(reader, :no_column(column)) }
   }
 
   var readings = Readings()
   while reader.next() {
+    if joins_rows(reader.row) { fail refusal(reader, :joined_rows) }
     date = Date.parse(cell(reader, :date)) else fail refusal(reader, :bad_date)
     report = Report { main: reading(reader, :main_mm), backup: reading(reader, :backup_mm) }
 
@@ -52,6 +56,16 @@ fn read_rows(text: Str) -> Readings {
   }
 
   readings
+}
+
+// CSV takes all that's between two stray quotes for one cell, which would silently lose readings.
+// Unlike a remark of several lines, such a cell has swallowed a row's date.
+fn joins_rows(cells: [Text]) -> Bool {
+  cells.any(written => written.has('\n') and written.lines().any(line => has_date_cell(line)))
+}
+
+fn has_date_cell(line: Str) -> Bool {
+  line.split(',').any(part => Date.parse(part.trim()) is not none)
 }
 
 fn reading(reader: csv.Reader, column: Column) -> Mm? {
