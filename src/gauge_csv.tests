@@ -115,3 +115,11 @@ test "a file that's accepted gives each day its own row" (at: Position, remarks:
 
   expect readings == written
 }
+
+test "a measurement in letters isn't taken for a lost reading" {
+  expect main_cell(each("Tr.", "Nil.")) == 0
+  expect main_cell(each("O", "lO", "zero", "no rain", "-do-")) fails ReadingsError {
+    line: 2,
+    reason: :bad_number(:main_mm),
+  }
+}
