@@ -123,3 +123,23 @@ test "a measurement in letters isn't taken for a lost reading" {
     reason: :bad_number(:main_mm),
   }
 }
+
+const lost_words: List<Text> = [
+  "NA", "N/A", "#N/A", "NaN", "null", "ND", "NR", "M", "missing", "no data", "ERR", "error",
+]
+
+test "each mark that README.md gives for a lost reading is one" {
+  expect main_cell(each(lost_words + ["N.A.", "--", "***", "?", "."])) is none
+}
+
+type Printable = u8 where ' ' <= it <= '~'
+
+test "nothing else takes a day from its gauge" (typed: List<Printable>) {
+  written = typed.map(byte => "{Char(byte)}").join("")
+  found = main_cell("\"{written.replace("\"", "\"\"")}\"") catch _ { return }
+  if found is none {
+    word = written.trim().replace(".", "")
+    expect word.trim_chars(ascii_set("-*?")).is_empty()
+      or lost_words.any(lost => lost.equals_no_case_ascii(word))
+  }
+}
