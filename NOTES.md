@@ -40,8 +40,9 @@ The spec is silent on these, and each changes what a farmer is paid.
   pay nothing aren't listed.
 - A shortfall or a downpour of 0 mm pays nothing, even on a scale that starts at 0.
 - Readings are refused if a date has two rows that differ, or a number can't be read exactly, such
-  as `1O` or `2.499`. So is a reading that isn't in ASCII, such as `—`, a row with too few or too
-  many cells, and a column name that's used twice.
+  as `1O` or `2.499`. So is a mark that README.md doesn't list, such as `—`, a row with too few or
+  too many cells, and a column name that's used twice. That holds even for a row outside the season,
+  or a backup reading that isn't needed.
 - Readings are refused if stray quotes, such as ditto marks, join rows together. A quoted remark may
   run over several lines, unless a date stands alone in it between commas or line ends.
 - Rows and columns may be in any order, and other columns are ignored.

@@ -34,7 +34,10 @@ fn statement_for(policy_json: Str, readings_csv: Str) -> Text {
 A CSV file with the columns `date` (YYYY-MM-DD), `main_mm` and `backup_mm`.
 
 - A reading is valid from 0 to the policy's `max_daily_mm`. `NIL`, `T`, `TR` and `trace` are 0 mm.
-- A blank, any other word in ASCII such as `NA`, or a number such as `-999` is no valid reading.
+- A lost reading is a blank, a number out of range such as `-999`, a run of `-`, `*` or `?`, or one
+  of `NA`, `N/A`, `#N/A`, `NaN`, `null`, `ND`, `NR`, `M`, `missing`, `no data`, `ERR` and `error`.
+- Capitals and full stops in those words don't matter. A file with any other word for a reading is
+  refused, since it may be a measurement, such as `zero` or the letter `O`.
 - A day is missing if neither gauge has a valid reading, or the file has no row for it. It ends a
   dry spell, and is credited with rain in a shortfall. It adds nothing toward sowing rain or a
   downpour, which have to be measured. [NOTES.md](NOTES.md) has the reasons.

@@ -23,7 +23,7 @@ ReadingsError is Shown {
       :no_column(column) => "there is no column named {column.name}"
       :joined_rows => "a quotation mark joins this row to a later one, so remove any ditto marks"
       :bad_date => "date must be a day of the calendar, written as YYYY-MM-DD"
-      :bad_number(column) => "{column.name} must be a number with at most two decimal places"
+      :bad_number(column) => "{column.name} must be a number with at most two decimal places, or NA"
       :conflict(date) => "{date} already has different readings"
     }
 
@@ -68,14 +68,22 @@ fn has_date_cell(line: Str) -> Bool {
   line.split(',').any(part => Date.parse(part.trim()) is not none)
 }
 
+const lost_signs = ascii_set("-*?")
+
+fn means_lost(word: Str) -> Bool {
+  word.bytes.all(byte => lost_signs.has(byte))
+    or word is "na" | "n/a" | "#n/a" | "nan" | "null" | "nd" | "nr"
+    or word is "m" | "missing" | "no data" | "err" | "error"
+}
+
 fn reading(reader: csv.Reader, column: Column) -> Mm? {
   written = cell(reader, column)
-  if written.lower_ascii() is "nil" | "t" | "tr" | "trace" { return 0 }
+  word = written.lower_ascii().replace(".", "")
+  if word is "nil" | "t" | "tr" | "trace" { return 0 }
+  if means_lost(word) { return none }
 
-  // Monitors mark a lost reading in many ways, such as NA, - or ERR.
-  if written.is_ascii() and not written.bytes.any(byte => byte.is_digit()) { return none }
-
-  // A mistyped number is refused, since skipping it would hand a measured day to the other gauge.
+  // Anything else may be a measurement, such as the letter O for 0. It's refused, since skipping it
+  // would hand a measured day to the other gauge.
   Mm.read(written) else fail refusal(reader, :bad_number(column))
 }
 

@@ -14,7 +14,7 @@ test "rows and columns may come in any order, with spaces and other columns" {
     ])
 }
 
-test "a blank or a word is no reading" {
+test "a blank or a mark such as NA is no reading" {
   expect main_cell(each("", " ", "NA", "n/a", "-", "NaN", "ERR")) is none
 }
 
@@ -55,7 +55,7 @@ test "a refusal says where the fault is, and what to mend" {
   expect complaint("{header}\n1/6/2026,1,1")
     == "line 2: date must be a day of the calendar, written as YYYY-MM-DD"
   expect complaint("{header}\n2026-06-01,1,1O")
-    == "line 2: backup_mm must be a number with at most two decimal places"
+    == "line 2: backup_mm must be a number with at most two decimal places, or NA"
   expect complaint("{header}\n2026-06-01,1")
     == "line 2: a row has a different number of cells than the header"
 }
