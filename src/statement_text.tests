@@ -156,3 +156,9 @@ test "the text gives every payment with its days, and nothing else" (seed: u32) 
   payout = lines[lines.size - 1].strip_prefix("Payout for {area} ha: Rs ")
   expect read_line(payout else "").numbers == [statement.payout.units]
 }
+
+test "a missing reading on the sowing window's last day isn't shown as a dry day" {
+  var drought = Map.of(june(1).through(june(120)), date => (date, Report { main: 0, backup: none }))
+  drought[june(30)] = Report { main: none, backup: none }
+  expect describe(settle(parse_policy(groundnut), drought, 1)).contains("No reading: 2026-06-30")
+}
