@@ -70,6 +70,13 @@ pub fn settle(terms: Policy, readings: Readings, area: Area) -> Statement {
     rain_on(readings, date, terms.max_daily_mm) is :missing
   }
 
+  // No day before the phases passes for a dry one: if it has no reading, the statement says so.
+  claim every day in days_from(readings, opens, closes - opens + 1, terms.max_daily_mm) {
+    if day.rain is :missing and day.date.day_number() <= result.sowing.date.day_number() {
+      result.sowing.missing.has(day.date)
+    }
+  }
+
   // The phases have the policy's lengths, and follow one another from the day after sowing.
   claim follow_on(result.phases, terms.phases, result.sowing.date.day_number() + 1)
 
