@@ -9,7 +9,7 @@ The spec is silent on these, and each changes what a farmer is paid.
    less than a rainy day.
 2. **What if a reading is missing while we wait for sowing rain?** Only measured rain can show that
    it came, so the phases start from the first date that the readings prove. That's the date that a
-   dry day would give too, but the statement says that it may have been earlier, and names the days.
+   dry day would give too, but the statement warns of that, and names the days.
    The alternative is to refuse to settle until those readings are supplied.
 3. **What if sowing rain never comes?** The phases start the day after the sowing window closes, so
    the worst drought is still covered.

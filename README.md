@@ -68,8 +68,8 @@ this is true of its statement:
 - **Gauges.** In the sowing window and in every phase, a day uses the backup gauge exactly when only
   the backup has a valid reading, and is missing exactly when neither has.
 - **Sowing.** It's on the first day of the window that the measured rain was enough, and cites that
-  rain. Failing that, it's on the day the window closes. It names the window's missing days before
-  that date, and no others.
+  rain. Failing that, it's on the day the window closes. It names the window's missing days up to
+  and including that date, and no others.
 - **Phases.** Each has the policy's length. They follow one another from the day after sowing, and
   no date is in two of them.
 - **Shortfalls.** Each pays what its table gives for the need, less the measured rain and the credit

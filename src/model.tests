@@ -50,8 +50,8 @@ fn model_sowing(terms: Policy, readings: Readings) -> Sowing {
   rule = terms.sowing
   var seen = List<Day>(), missing = List<Date>()
   for date in rule.opens.through(rule.closes) {
-    missing = seen.filter(day => depth(day) is none).map(day => day.date)
     seen.push(model_day(terms, readings, date))
+    missing = seen.filter(day => depth(day) is none).map(day => day.date)
     recent = seen.last_items(rule.within_days)
     if total(recent) >= rule.rain_mm.units { return Sowing { date, rain: copy recent, missing } }
   }

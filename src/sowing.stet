@@ -16,8 +16,7 @@ pub data Sowing {
   date: Date,
   // The days that made up the sowing rain. It's none if the window closed without any.
   rain: List<Day>?,
-  // Days before `date` with no reading. Had it rained on them, the phases might have started
-  // sooner.
+  // Days up to and including `date` with no reading. Sowing rain may have come on them.
   missing: List<Date>,
 }
 
@@ -50,7 +49,7 @@ fn SowingRule.first_day_met(self, window: [Day]) -> Size? {
 }
 
 // Sowing is on the first day that the measured rain was enough, and cites that rain. Failing that,
-// it's on the window's last day. Either way it names the missing days before it.
+// it's on the window's last day. Either way it names the missing days up to then.
 pub spec fn SowingRule.gives(self, sown: Sowing, window: [Day]) -> Bool {
   any at in 0..window.size {
     sown.date == window[at].date
@@ -60,7 +59,7 @@ pub spec fn SowingRule.gives(self, sown: Sowing, window: [Day]) -> Bool {
       } else {
         not @is_met(window, at) and at == window.size - 1
       })
-      and gauges.lists_gaps(sown.missing, window[..at])
+      and gauges.lists_gaps(sown.missing, window[..at + 1])
   }
 }
 
@@ -73,6 +72,6 @@ pub fn SowingRule.find(self, window: [Day]) -> Sowing {
   Sowing {
     date: window[sown].date,
     rain: met.map(at => copy @days_up_to(window, at)),
-    missing: gauges.missing_dates(window[..sown]),
+    missing: gauges.missing_dates(window[..sown + 1]),
   }
 }

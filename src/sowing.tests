@@ -17,11 +17,11 @@ test "rain that is too spread out leaves sowing to the window's last day" {
     == Sowing { date: june(6), rain: none, missing: [] }
 }
 
-test "missing days are named if they could have moved the date" {
+test "missing days are named if sowing rain could have come on them" {
   sown = rule.find(days_of([gap, 15, gap, 15, gap, 0]))
   expect sown.date == june(4)
   expect sown.missing == [june(1), june(3)]
-  expect rule.find(days_of([0, gap, 0, 0, 0, gap])).missing == [june(2)]
+  expect rule.find(days_of([0, gap, 0, 0, 0, gap])).missing == [june(2), june(6)]
 }
 
 expect rule.window_days() == 6

@@ -24,15 +24,14 @@ pub fn describe(statement: Statement) -> Text {
 }
 
 fn describe_sowing(sown: Sowing) -> Text {
-  found = if sown.rain is some(days) {
+  if sown.rain is some(days) {
     "Sowing rain of {mm(measured_rain(days))}, {period(days)}\n"
+      + note("Backup gauge", backup_dates(days))
+      + note("Sowing may have been earlier. No reading", sown.missing)
   } else {
     "No sowing rain was measured by {sown.date}, so the phases start the next day\n"
+      + note("Sowing rain may have been missed. No reading", sown.missing)
   }
-
-  found
-    + note("Backup gauge", sown.rain.map(days => backup_dates(days)) else [])
-    + note("Sowing may have been earlier. No reading", sown.missing)
 }
 
 fn describe_phase(phase: PhaseStatement) -> Text {

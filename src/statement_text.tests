@@ -25,7 +25,7 @@ test "a cap is shown where it cuts a payment" {
 test "a sowing date that rests on missing readings says so" {
   lines = describe(settle(parse_policy(groundnut), Readings(), 1)).lines().map(line => Text(line))
   expect lines[3] == "No sowing rain was measured by 2026-06-30, so the phases start the next day"
-  expect lines[4] == "  Sowing may have been earlier. No reading: 2026-06-10 to 2026-06-29"
+  expect lines[4] == "  Sowing rain may have been missed. No reading: 2026-06-10 to 2026-06-30"
 }
 
 test "a name can't add a line to the statement" {
@@ -89,12 +89,14 @@ fn sowing_lines(sown: Sowing) -> List<Line> {
   if sown.rain is some(days) {
     lines.push(Line { words: "Sowing rain of mm", numbers: [rain_of(days)], dates: dates_of(days) })
     lines += backup_listing(days)
+    lines += listing("Sowing may have been earlier. No reading:", sown.missing)
   } else {
     words = "No sowing rain was measured by so the phases start the next day"
     lines.push(Line { words, dates: [sown.date] })
+    lines += listing("Sowing rain may have been missed. No reading:", sown.missing)
   }
 
-  lines + listing("Sowing may have been earlier. No reading:", sown.missing)
+  lines
 }
 
 fn shortfall_lines(short: Shortfall, days: [Day]) -> List<Line> {
