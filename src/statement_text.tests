@@ -1,3 +1,4 @@
+import json
 import ./gauge_csv { parse_readings }
 import ./gauges { Readings, Report }
 import ./helpers { june }
@@ -163,4 +164,15 @@ test "a missing reading on the sowing window's last day isn't shown as a dry day
   var drought = Map.of(june(1).through(june(120)), date => (date, Report { main: 0, backup: none }))
   drought[june(30)] = Report { main: none, backup: none }
   expect describe(settle(parse_policy(groundnut), drought, 1)).contains("No reading: 2026-06-30")
+}
+
+fn saved_example() -> Text {
+  json.encode(settle(parse_policy(groundnut), parse_readings(readings_csv), 1.5))
+}
+
+test "a saved statement whose sowing rain cites no days is refused" {
+  (before, rest) = saved_example().cut('[')
+  saved = "{before}[]{(rest else "").cut(']').1 else ""}"
+  outcome = describe(json.decode<Statement>(saved)) catch e { "{e}" }
+  expect outcome == `"sowing.rain": must list 1 to 1000 days`
 }
