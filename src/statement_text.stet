@@ -9,6 +9,9 @@ import ./sowing { Sowing }
 import ./units { Mm, Rupees }
 
 pub fn describe(statement: Statement) -> Text {
+  // This includes a statement that didn't come from `settle`, such as one read from JSON.
+  claim never panics
+
   area = "{statement.area_ha.text().without_trailing_zeros()} ha"
   var out = "{printf.replace_control_chars(statement.policy)}\n"
   out += "{area}, insured for Rs {money(statement.sum_insured)}\n\n"
