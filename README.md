@@ -91,11 +91,12 @@ These are proved too:
 - Had a dry day's reading been lost, that phase's shortfall would be smaller, unless it was none
   already, and would pay no more.
 - More measured rain on a phase's days never earns less for its downpours.
+- `describe` never panics, even on a statement that was read back from JSON.
 
 ## Where the proofs stop
 
-- They start from a `Policy` and `Readings`, and end at the `Statement`. Files and printing are
-  outside them, and so is running out of memory.
+- They start from a `Policy` and `Readings`, and end at the `Statement`. Files and the text's wording
+  are outside them, and so is running out of memory.
 - They show that the rules above are followed. Where the spec is silent, those rules are the choices
   in NOTES.md. For one, a missing day adds no rain toward sowing or a downpour.
 - The proofs about a lost reading and about more rain compare one cover on one phase, and not whole
@@ -104,8 +105,9 @@ These are proved too:
 ## What's checked at run time
 
 A policy's and an area's limits, such as that a scale rises and that the season ends by the year
-9999, are checked as each value is read or built. Bad input is refused, and a bad value that's built
-in code panics. The proofs rely on those checks.
+9999, are checked as each value is read or built. So is that a statement's phases, events and sowing
+rain each cite 1 to 1,000 days. Bad input is refused, and a bad value that's built in code panics.
+The proofs rely on those checks.
 
 ## What's only tested
 

@@ -2,7 +2,7 @@
 import ./events { Event, Pays, are_apart }
 import ./gauges { Day }
 import ./scales { DayScale, due_for_days, paise_for_days }
-import ./units { Depth }
+import ./units { Depth, most_days }
 
 // The scale is read at the length of a run.
 pub data DrySpellCover { pays: Pays, scale: DayScale }
@@ -80,6 +80,7 @@ pub spec fn DrySpellCover.gives(self, spells: [Event], days: [Day], dry_below: D
 }
 
 fn DrySpellCover.each_spell(self, days: [Day], dry_below: Depth) -> List<Event> {
+  require days.size <= most_days
   claim every spell in result { @is_earned(spell, days, dry_below) }
   claim are_apart(result)
   claim every start in 0..days.size {
@@ -114,6 +115,7 @@ fn DrySpellCover.each_spell(self, days: [Day], dry_below: Depth) -> List<Event> 
 
 // Returns the spells that pay, in order.
 pub fn DrySpellCover.assess(self, days: [Day], dry_below: Depth) -> List<Event> {
+  require days.size <= most_days
   claim every spell in result { @is_earned(spell, days, dry_below) }
   claim are_apart(result)
   claim @gives(result, days, dry_below)

@@ -1,5 +1,5 @@
 // What dry spells and downpours have in common: each is some days in a row within a phase.
-import ./gauges { Day }
+import ./gauges { Day, Period }
 import ./units { Amount, most_paise_a_day }
 
 // Whether a cover pays for each event in its phase, or only for the worst.
@@ -7,7 +7,7 @@ pub type Pays = each | worst
 
 pub data Event {
   offset: Size,  // The number of the phase's days that come before it.
-  days: List<Day>,
+  days: Period,
   due_per_ha: Amount,
 }
 

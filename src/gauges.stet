@@ -43,6 +43,9 @@ pub proof fn backup_cannot_override(a: Report, b: Report, max_daily: Depth) {
 
 pub data Day { date: Date, rain: Rain }
 
+// The days that a statement cites for a phase, an event or the sowing rain.
+pub type Period = List<Day> where 1 <= it.size <= most_days, "must list 1 to 1000 days"
+
 pub fn rain_on(readings: Readings, date: Date, max_daily: Depth) -> Rain {
   claim result == if readings.get(date) is some(report) { report.rain(max_daily) } else { :missing }
 

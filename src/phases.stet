@@ -2,7 +2,7 @@
 import ./downpours { DownpourCover }
 import ./dry_spells { DrySpellCover }
 import ./events { Event, are_apart }
-import ./gauges { Day, hundredths_measured }
+import ./gauges { Day, Period, hundredths_measured }
 import ./shortfall { Shortfall, ShortfallCover }
 import ./units { Amount, DayCount, Depth, Rate, Rupees, most_days, most_paise_a_day }
 
@@ -17,7 +17,7 @@ pub data Phase {
 
 pub data PhaseStatement {
   name: Text,
-  days: List<Day>,
+  days: Period,
   shortfall: Shortfall?,  // It's none if the phase has no such cover.
   dry_spells: List<Event>,
   downpours: List<Event>,

@@ -1,6 +1,6 @@
 // Finds the day that the crop's first phase starts.
 import time { Date }
-import ./gauges { Day, measured_rain }
+import ./gauges { Day, Period, measured_rain }
 import ./units { DayCount, Depth }
 
 // Sowing rain is at least `rain_mm` within `within_days` days in a row. Only rain from `opens` to
@@ -15,7 +15,7 @@ pub data Sowing {
   // The phases start on the day after this.
   date: Date,
   // The days that made up the sowing rain. It's none if the window closed without any.
-  rain: List<Day>?,
+  rain: Period?,
   // Days up to and including `date` with no reading. Sowing rain may have come on them.
   missing: List<Date>,
 }
