@@ -13,13 +13,11 @@ option or an unreadable file, and 3 if the statement couldn't be written.
 
 ## The library
 
-From a module in src/:
+In your own project, run `stet add DIR insurer/monsoon`, where DIR is this folder and `insurer` is any
+scope that you like. [monsoon.stet](monsoon.stet) lists all that you can then use.
 
 ```stet
-import ./gauge_csv { parse_readings }
-import ./policy { parse_policy }
-import ./season { settle }
-import ./statement_text { describe }
+import insurer/monsoon { describe, parse_policy, parse_readings, settle }
 
 fn statement_for(policy_json: Str, readings_csv: Str) -> Text {
   statement = settle(parse_policy(policy_json), parse_readings(readings_csv), 1.5)

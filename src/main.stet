@@ -3,11 +3,7 @@ import cli
 import io
 import json
 import system
-import ./gauge_csv { parse_readings }
-import ./policy { parse_policy }
-import ./season { settle }
-import ./statement_text { describe }
-import ./units { Area }
+import ../monsoon { Area, describe, parse_policy, parse_readings, settle }
 
 // Works out a rainfall insurance payout, and prints its statement.
 data Options {

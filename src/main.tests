@@ -3,6 +3,7 @@ import server/scenarios { CommandResult, run_command, start_command, write_file 
 import ./gauges { Readings }
 import ./samples
 import ./units { Mm }
+import ./season
 
 const groundnut: Str = embed "../examples/groundnut.json"
 const gauge_rows: Str = embed "../examples/readings.csv"

@@ -1,0 +1,83 @@
+// Turns daily rain gauge readings into a crop insurance payout. This is all that callers can use.
+
+pub module
+
+import json
+import ./src/downpours
+import ./src/dry_spells
+import ./src/events
+import ./src/gauge_csv
+import ./src/gauges
+import ./src/phases
+import ./src/policy
+import ./src/scales
+import ./src/season
+import ./src/shortfall
+import ./src/sowing
+import ./src/statement_text
+import ./src/units
+
+// Reads a policy from JSON.
+pub fn parse_policy(text: Str) -> Policy fails json.Error { policy.parse_policy(text) }
+
+// Reads CSV with the columns date, main_mm and backup_mm.
+pub fn parse_readings(text: Str) -> Readings fails ReadingsError { gauge_csv.parse_readings(text) }
+
+// Works out a season's payout for an area in hectares, and the days behind each payment.
+pub fn settle(terms: Policy, readings: Readings, area: Area) -> Statement {
+  // Callers get all that's proved in src/season.stet.
+  claim result == season.settle(terms, readings, area)
+  claim never panics
+  claim terminates
+
+  season.settle(terms, readings, area)
+}
+
+// Writes a statement for a person to read.
+pub fn describe(statement: Statement) -> Text {
+  claim never panics
+
+  statement_text.describe(statement)
+}
+
+// A policy's terms.
+pub type Policy = policy.Policy
+pub type Phases = policy.Phases
+pub type SowingRule = sowing.SowingRule
+pub type Phase = phases.Phase
+pub type ShortfallCover = shortfall.ShortfallCover
+pub type DrySpellCover = dry_spells.DrySpellCover
+pub type DownpourCover = downpours.DownpourCover
+pub type Pays = events.Pays
+pub type RainScale = scales.RainScale
+pub type Band = scales.Band
+pub type DayScale = scales.DayScale
+pub type Step = scales.Step
+
+// What the gauges reported.
+pub type Readings = gauges.Readings
+pub type Report = gauges.Report
+pub type ReadingsError = gauge_csv.ReadingsError
+pub type Reason = gauge_csv.Reason
+pub type Column = gauge_csv.Column
+
+// A statement.
+pub type Statement = season.Statement
+pub type Sowing = sowing.Sowing
+pub type PhaseStatement = phases.PhaseStatement
+pub type Shortfall = shortfall.Shortfall
+pub type Event = events.Event
+pub type Period = gauges.Period
+pub type Day = gauges.Day
+pub type Rain = gauges.Rain
+
+// Units.
+pub type Mm = units.Mm
+pub type Depth = units.Depth
+pub type TotalDepth = units.TotalDepth
+pub type DayCount = units.DayCount
+pub type Rupees = units.Rupees
+pub type Amount = units.Amount
+pub type Rate = units.Rate
+pub type Hectares = units.Hectares
+pub type Area = units.Area
