@@ -34,6 +34,13 @@ test "a rain scale can't be out of order, repeat a row or dip" {
   expect not bands_rise([bands[0], Band { from_mm: 40, per_mm: 100 }])
 }
 
+test "a rate that was rounded up may overshoot the next row, if no depth pays less for it" {
+  rounded_up = Band { from_mm: 0, per_mm: 83.34 }  // This is Rs 5,000 over 60 mm.
+  expect due_for_rain([rounded_up], 59.99) == 4999.57
+  expect bands_rise([rounded_up, Band { from_mm: 60, pay: each(5000, 4999.57) }])
+  expect not bands_rise([rounded_up, Band { from_mm: 60, pay: 4999.56 }])
+}
+
 test "worse weather never pays less" (rows: List<Band>, a: Depth, b: Depth) {
   scale = RainScale.of(rows.sorted_by(band => band.from_mm)) else return
   expect due_for_rain(scale, min(a, b)) <= due_for_rain(scale, max(a, b))
