@@ -10,7 +10,10 @@ The spec is silent on these, and each changes what a farmer is paid.
 2. **What if a reading is missing while we wait for sowing rain?** Only measured rain can show that
    it came, so the phases start from the first date that the readings prove. That's the date that a
    dry day would give too, but the statement warns of that, and names the days.
-   The alternative is to refuse to settle until those readings are supplied.
+   A missing day adds nothing to a downpour either. In both places it pays as 0 mm would, which
+   strains rule 1 below. In the example, losing 15 June cuts Rs 24,281.25 to Rs 10,800, and losing
+   10 August cuts it to Rs 20,175. The alternative is to refuse to settle until those readings are
+   supplied.
 3. **What if sowing rain never comes?** The phases start the day after the sowing window closes, so
    the worst drought is still covered.
 4. **Does a dry spell or a downpour carry on into the next phase?** No. Each phase is measured on
@@ -18,6 +21,18 @@ The spec is silent on these, and each changes what a farmer is paid.
 5. **Which overlapping downpours are paid under `each`?** Those that share no day and together pay
    the most, so more rain never earns less on that scale. One long storm can then count as two. A
    policy that doesn't want that can pay only the `worst`.
+6. **May a broken drought pay more than an unbroken one?** Under `each`, it does. On the example's
+   scale, 30 dry days earn Rs 5,000 a hectare, but Rs 10,000 if the 15th is wet or its reading is
+   lost. So withholding a reading can pay. The alternative is to price a run by its best split.
+7. **Should a season with few or no readings be settled?** It is. Last year's file gives Rs 0 and
+   exit code 0, with every day listed as missing. The alternative is a limit on missing days.
+8. **What if both gauges agree on more than `max_daily_mm`?** The day is missing, so a record storm
+   earns nothing. The alternative is to count it at the limit.
+9. **Does `-` mean a lost reading, or no rain?** It's taken as lost. If a monitor uses it for no
+   rain, their dry days go to the backup gauge, or are missing.
+10. **Should a policy with a term that can never be met be refused?** It's accepted, as with an empty
+    scale, a dry spell longer than its phase, or more sowing rain than the gauges can report. So a
+    typing error there silently changes the payout.
 
 ## Rules that must always hold
 1. A missing reading is never treated as a dry day.
@@ -30,11 +45,9 @@ The spec is silent on these, and each changes what a farmer is paid.
 ## Other rules
 - A missing day's share of the need is rounded up to 0.01 mm.
 - Each payment for a hectare is rounded to the nearest paisa, with halves going up. The area is
-  applied once, after the caps, and rounded the same way.
+  applied once, after the caps, and rounded the same way. So is the sum insured.
 - Days after the file's last row are missing days, so a statement made before the season ends lists
-  them and isn't final.
-- A missing day splits a dry run as a wet day would. Under `each`, the parts may pay more or less
-  than the whole would have.
+  them and isn't final, though it doesn't say so.
 - A day may count on different scales, such as in a shortfall and in a dry spell.
 - Of events that pay the same, the longest or heaviest is cited, and then the earliest. Events that
   pay nothing aren't listed.

@@ -71,8 +71,8 @@ this is true of its statement:
 - **Phases.** Each has the policy's length. They follow one another from the day after sowing, and
   no date is in two of them.
 - **Shortfalls.** Each pays what its table gives for the need, less the measured rain and the credit
-  for missing days. Each is credited with its share of the need, and with at least `dry_below_mm`.
-  A phase with no readings has no shortfall payment.
+  for missing days. A missing day is credited with its share of the need, and with at least
+  `dry_below_mm`. A phase with no readings has no shortfall payment.
 - **Dry spells.** Each is a whole run of its phase's days that were all measured below
   `dry_below_mm`, so none was missing, and pays what its table gives. Under `each`, every run that
   earns something is listed. Under `worst`, it's the longest of those, and the earliest of equals.
@@ -96,9 +96,11 @@ These are proved too:
 - They start from a `Policy` and `Readings`, and end at the `Statement`. Files and the text's wording
   are outside them, and so is running out of memory.
 - They show that the rules above are followed. Where the spec is silent, those rules are the choices
-  in NOTES.md. For one, a missing day adds no rain toward sowing or a downpour.
+  in NOTES.md. For one, a missing day adds no rain toward sowing or a downpour, so there it pays
+  just as a day of 0 mm would, though the statement names it.
 - The proofs about a lost reading and about more rain compare one cover on one phase, and not whole
-  seasons. Rain in the sowing window can move the sowing date, and with it every phase.
+  seasons. Rain in the sowing window can move the sowing date, and with it every phase. A lost
+  reading can also split a dry spell into two that pay more.
 
 ## What's checked at run time
 
@@ -115,5 +117,6 @@ The proofs rely on those checks.
 - Reading CSV and JSON, and which inputs are accepted or refused.
 - Writing the statement. On generated seasons, the text is read back for each payment and its days,
   and the command's text and JSON are compared with the library's statement.
+- That another project can add the library and call it.
 - The command's exit codes, and that the built program settles a season with every number at its
   limit.
