@@ -39,8 +39,10 @@ pub fn parse_readings(text: Str) -> Readings {
 
 fn read_rows(text: Str) -> Readings {
   var reader = csv.named_reader(text, ',')
-  reader.rename_columns(name => name.trim().lower_ascii())
+
+  // This comes first, since trimming a name can remove the line break that gives it away.
   if joins_rows(reader.names) { fail refusal(reader, :joined_rows) }
+  reader.rename_columns(name => name.trim().lower_ascii())
   for column in Column.all {
     if not reader.names.has(column.name) { fail refusal(reader, :no_column(column)) }
   }

@@ -81,6 +81,13 @@ test "ditto marks can't swallow a row" {
     == "line 3: a quotation mark joins this row to a later one, so remove any ditto marks"
 }
 
+test "a stray quote in the header can't swallow a row" {
+  expect parse_readings("date,main_mm,backup_mm,\"\n2026-06-01,1,10,8\"") fails ReadingsError {
+    line: 1,
+    reason: :joined_rows,
+  }
+}
+
 // What a monitor may write in a column of their own, and whether it's a whole cell of CSV.
 table Remark | written: Str                          | is_whole: Bool {
   blank      | ""                                    | true
