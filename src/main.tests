@@ -104,3 +104,60 @@ test "damaged input is refused or settled" (in_policy: Bool, position: u16, repl
   expect statement.payout <= statement.sum_insured
   expect describe(statement).contains("Payout for 1 ha")
 }
+
+// The example, with a reading for its only missing day.
+fn mended_rows() -> Text { gauge_rows.replace("07-30,-999,", "07-30,0,") }
+
+fn printed_for(rows: Str, options: Str = "") -> Text {
+  write_file("rain", rows)
+  outcome = run_command("policy rain --area 1.5 {options}")
+  expect outcome.exit_code == 0
+  outcome.stdout
+}
+
+fn last_line_for(rows: Str) -> Text { printed_for(rows).lines().last() else "" }
+
+test "a payout that rests on a missing day is provisional" with scenarios {
+  with_tool(() => {
+    expect last_line_for(gauge_rows)
+      == "Provisional payout for 1.5 ha: Rs 24,281.25 (1 day has no reading)"
+    expect printed_for(gauge_rows, "--json").contains(`"provisional":true`)
+    expect last_line_for(gauge_rows.replace("08-10,48.5,49.5", "08-10,,"))
+      == "Provisional payout for 1.5 ha: Rs 20,175.00 (2 days have no reading)"
+  })
+}
+
+test "a payout is final despite the backup gauge, or a gap after the season" with scenarios {
+  with_tool(() => {
+    expect last_line_for(mended_rows()) == "Payout for 1.5 ha: Rs 24,281.25"
+    expect printed_for(mended_rows(), "--json").contains(`"provisional":false`)
+    expect printed_for(mended_rows() + "2026-08-20,,\n") == printed_for(mended_rows())
+  })
+}
+
+test "a fault on both gauges is provisional, and a dry day is final" with scenarios {
+  with_tool(() => {
+    expect last_line_for(mended_rows().replace("08-10,48.5,49.5", "08-10,650,655"))
+      == "Provisional payout for 1.5 ha: Rs 20,175.00 (1 day has no reading)"
+    expect last_line_for(mended_rows().replace("08-10,48.5,49.5", "08-10,0,0"))
+      == "Payout for 1.5 ha: Rs 20,175.00"
+  })
+}
+
+test "a missing day in the sowing window makes a payout provisional" with scenarios {
+  with_tool(() => {
+    expect last_line_for(mended_rows().replace("2026-06-10,0,0\n", ""))
+      == "Provisional payout for 1.5 ha: Rs 24,281.25 (1 day has no reading)"
+    expect last_line_for(gauge_rows.replace("06-15,24,24.5", "06-15,,"))
+      == "Provisional payout for 1.5 ha: Rs 10,800.00 (17 days have no reading)"
+  })
+}
+
+test "a payout from half a season's file, or last year's, is provisional" with scenarios {
+  with_tool(() => {
+    expect last_line_for(gauge_rows.cut_text("2026-08-01").0)
+      == "Provisional payout for 1.5 ha: Rs 16,620.00 (20 days have no reading)"
+    expect last_line_for(gauge_rows.replace("2026", "2025"))
+      == "Provisional payout for 1.5 ha: Rs 0.00 (86 days have no reading)"
+  })
+}
