@@ -8,12 +8,8 @@ The spec is silent on these, and each changes what a farmer is paid.
    missing day is credited with its daily share of the rain that the phase needs, and never with
    less than a rainy day.
 2. **What if a reading is missing while we wait for sowing rain?** Only measured rain can show that
-   it came, so the phases start from the first date that the readings prove. That's the date that a
-   dry day would give too, but the statement warns of that, and names the days.
-   A missing day adds nothing to a downpour either. In both places it pays as 0 mm would, which
-   strains rule 1 below. In the example, losing 15 June cuts Rs 24,281.25 to Rs 10,800, and losing
-   10 August cuts it to Rs 20,175. The alternative is to refuse to settle until those readings are
-   supplied.
+   it came, so the phases start from the first date that the readings prove, and the statement is
+   provisional. A missing day adds nothing to a downpour either.
 3. **What if sowing rain never comes?** The phases start the day after the sowing window closes, so
    the worst drought is still covered.
 4. **Does a dry spell or a downpour carry on into the next phase?** No. Each phase is measured on
@@ -24,15 +20,13 @@ The spec is silent on these, and each changes what a farmer is paid.
 6. **May a broken drought pay more than an unbroken one?** Under `each`, it does. On the example's
    scale, 30 dry days earn Rs 5,000 a hectare, but Rs 10,000 if the 15th is wet or its reading is
    lost. So withholding a reading can pay. The alternative is to price a run by its best split.
-7. **Should a season with few or no readings be settled?** It is. Last year's file gives Rs 0 and
-   exit code 0, with every day listed as missing. The alternative is a limit on missing days.
-8. **What if both gauges agree on more than `max_daily_mm`?** The day is missing, so a record storm
+7. **What if both gauges agree on more than `max_daily_mm`?** The day is missing, so a record storm
    earns nothing. The alternative is to count it at the limit.
-9. **Does `-` mean a lost reading, or no rain?** It's taken as lost. If a monitor uses it for no
+8. **Does `-` mean a lost reading, or no rain?** It's taken as lost. If a monitor uses it for no
    rain, their dry days go to the backup gauge, or are missing.
-10. **Should a policy with a term that can never be met be refused?** It's accepted, as with an empty
-    scale, a dry spell longer than its phase, or more sowing rain than the gauges can report. So a
-    typing error there silently changes the payout.
+9. **Should a policy with a term that can never be met be refused?** It's accepted, as with an empty
+   scale, a dry spell longer than its phase, or more sowing rain than the gauges can report. So a
+   typing error there silently changes the payout.
 
 ## Rules that must always hold
 1. A missing reading is never treated as a dry day.
@@ -41,13 +35,18 @@ The spec is silent on these, and each changes what a farmer is paid.
 4. The payout never exceeds the sum insured, and no phase or season pays more than its cap.
 5. I'm paid all that the policy's tables give me, up to those caps.
 6. Every payment cites the days behind it, and no day is paid twice on the same scale.
+7. A final statement rests on measured days alone: supplying a reading for any day that lacks one
+   never changes it.
+8. A statement is provisional exactly when it names a missing day.
 
 ## Other rules
 - A missing day's share of the need is rounded up to 0.01 mm.
 - Each payment for a hectare is rounded to the nearest paisa, with halves going up. The area is
   applied once, after the caps, and rounded the same way. So is the sum insured.
-- Days after the file's last row are missing days, so a statement made before the season ends lists
-  them and isn't final, though it doesn't say so.
+- Days after the file's last row are missing days, so a statement made before the season ends, or
+  from last year's file, lists them and is provisional.
+- A saved statement's `provisional` is worked out again when it's read, whatever the file says.
+- A count of missing days has commas, as in "1,200 days have no reading".
 - A day may count on different scales, such as in a shortfall and in a dry spell.
 - Of events that pay the same, the longest or heaviest is cited, and then the earliest. Events that
   pay nothing aren't listed.

@@ -11,6 +11,19 @@ That prints [this statement](examples/statement.txt) for 1.5 hectares. Add `--js
 data, with every day's reading. The exit code is 1 for an invalid policy or readings, 2 for a bad
 option or an unreadable file, and 3 if the statement couldn't be written.
 
+## Provisional and final payouts
+
+A statement is **provisional** if any day is missing in the sowing window, up to and including the
+sowing date, or in any phase. Otherwise it's **final**. A day that the backup gauge supplies isn't
+missing. A provisional statement's last line counts the missing days:
+
+    Provisional payout for 1.5 ha: Rs 24,281.25 (1 day has no reading)
+
+That payout may go up or down once the readings are supplied. Until then, a missing day adds no rain
+toward sowing or a downpour. The exit code is 0 either way, so a program should read `provisional`
+in the JSON, or call `is_provisional(statement)`. A statement that's read back from JSON is judged
+by its days, so that also works for one that was saved without `provisional`.
+
 ## The library
 
 In your own project, run `stet add DIR insurer/monsoon`, where DIR is this folder and `insurer` is any
@@ -38,7 +51,7 @@ A CSV file with the columns `date` (YYYY-MM-DD), `main_mm` and `backup_mm`.
   refused, since it may be a measurement, such as `zero` or the letter `O`.
 - A day is missing if neither gauge has a valid reading, or the file has no row for it. It ends a
   dry spell, and is credited with rain in a shortfall. It adds nothing toward sowing rain or a
-  downpour, which have to be measured. [NOTES.md](NOTES.md) has the reasons.
+  downpour, which have to be measured. [NOTES.md](NOTES.md) has the rules.
 
 ## Policies
 

@@ -33,6 +33,9 @@ pub fn settle(terms: Policy, readings: Readings, area: Area) -> Statement {
   season.settle(terms, readings, area)
 }
 
+// Whether a statement names a day with no reading, so that its payout may still go up or down.
+pub fn is_provisional(statement: Statement) -> Bool { statement.is_provisional() }
+
 // Writes a statement for a person to read.
 pub fn describe(statement: Statement) -> Text {
   claim never panics

@@ -25,4 +25,4 @@ Harvest, 2026-08-05 to 2026-08-19                              Rs per ha
 
 Season total                                                   16,187.50
 
-Payout for 1.5 ha: Rs 24,281.25
+Provisional payout for 1.5 ha: Rs 24,281.25 (1 day has no reading)

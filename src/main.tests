@@ -46,7 +46,9 @@ test "a season's files give the statement that the library gives" (seed: u32) wi
     write_file("rain", as_csv(sample.readings))
     command = "policy rain --area {sample.area}"
     expect run_command(command) == CommandResult { stdout: describe(statement) }
-    expect json.decode<season.Statement>(run_command("{command} --json").stdout) == statement
+    saved = run_command("{command} --json").stdout
+    expect json.decode_strict<season.Statement>(saved) == statement
+    expect json.parse(saved).at("provisional").bool() == statement.is_provisional()
   })
 }
 
@@ -102,7 +104,8 @@ test "damaged input is refused or settled" (in_policy: Bool, position: u16, repl
 
   statement = settle(parse_policy(policy_json), parse_readings(readings_csv), 1) catch _ { return }
   expect statement.payout <= statement.sum_insured
-  expect describe(statement).contains("Payout for 1 ha")
+  heading = if statement.is_provisional() { "Provisional payout" } else { "Payout" }
+  expect describe(statement).contains("\n{heading} for 1 ha")
 }
 
 // The example, with a reading for its only missing day.

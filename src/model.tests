@@ -166,6 +166,12 @@ fn model(terms: Policy, readings: Readings, area: Area) -> Statement {
   }
 }
 
+// The phases follow the sowing date, so every day counts from the window's first to their last.
+fn model_missing_days(terms: Policy, readings: Readings) -> Int {
+  last = later(model_sowing(terms, readings).date, terms.phases.sum(phase => Int(phase.days)))
+  terms.sowing.opens.through(last).count(date => depth(model_day(terms, readings, date)) is none)
+}
+
 // What the gauges report on a day, and the rain that should count. Dry is below 3 mm.
 table Weather     | main: Int? | backup: Int? | counts: Int? {
   dry             | 0          | 90           | 0
@@ -233,8 +239,12 @@ test "a season matches the model" (terms: Terms, weather: [Weather; 34]) {
 }
 
 fn expect_match(sample: samples.Sample) {
-  expect settle(sample.terms, sample.readings, sample.area)
-    == model(sample.terms, sample.readings, sample.area)
+  statement = settle(sample.terms, sample.readings, sample.area)
+  expect statement == model(sample.terms, sample.readings, sample.area)
+
+  gaps = model_missing_days(sample.terms, sample.readings)
+  expect statement.missing_day_count() == gaps
+  expect statement.is_provisional() == (gaps > 0)
 }
 
 test "a season with any scales matches the model" (seed: u32) { expect_match(samples.draw(seed)) }
@@ -251,6 +261,8 @@ type Case =
   | phase_capped
   | season_capped
   | payout_rounded
+  | provisional
+  | final_on_backup
 
 fn Case.is_in(self, statement: Statement) -> Bool {
   match self {
@@ -269,6 +281,9 @@ fn Case.is_in(self, statement: Statement) -> Bool {
     :phase_capped => statement.phases.any(phase => 0 < phase.paid_per_ha < phase.due_per_ha)
     :season_capped => 0 < statement.paid_per_ha < statement.due_per_ha
     :payout_rounded => statement.paid_per_ha.units * statement.area_ha.units % 10_000 != 0
+    :provisional => statement.is_provisional()
+    :final_on_backup => not statement.is_provisional()
+      and statement.phases.any(phase => phase.days.any(day => day.rain is :backup(_)))
   }
 }
 

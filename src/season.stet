@@ -17,7 +17,57 @@ pub data Statement {
   payout: Amount,
 }
 
-Statement is Json
+// The days with no reading, in the sowing window up to the sowing date and in the phases.
+pub fn Statement.missing_day_count(self) -> Int {
+  @sowing.missing.size + @phases.sum(phase => phase.days.count(day => day.rain is :missing))
+}
+
+// Whether the payout may still go up or down, once the missing readings are supplied.
+pub fn Statement.is_provisional(self) -> Bool { @missing_day_count() > 0 }
+
+// A statement as it's written in JSON.
+data SavedStatement {
+  policy: Text,
+  area_ha: Area,
+  sum_insured: Amount,
+  sowing: Sowing,
+  phases: List<PhaseStatement>,
+  due_per_ha: Amount,
+  paid_per_ha: Rate,
+  payout: Amount,
+  provisional: Bool?,  // Older statements lack this, so one that's read is judged by its days.
+}
+
+pub SavedStatement is Json
+
+pub Statement is StandIn {
+  fn stand_in(self) -> SavedStatement {
+    SavedStatement {
+      policy: @policy,
+      area_ha: @area_ha,
+      sum_insured: @sum_insured,
+      sowing: @sowing,
+      phases: @phases,
+      due_per_ha: @due_per_ha,
+      paid_per_ha: @paid_per_ha,
+      payout: @payout,
+      provisional: @is_provisional(),
+    }
+  }
+
+  fn from_stand_in(take saved: SavedStatement) -> Statement? {
+    Statement {
+      policy: take saved.policy,
+      area_ha: saved.area_ha,
+      sum_insured: saved.sum_insured,
+      sowing: take saved.sowing,
+      phases: take saved.phases,
+      due_per_ha: saved.due_per_ha,
+      paid_per_ha: saved.paid_per_ha,
+      payout: saved.payout,
+    }
+  }
+}
 
 pub fn settle(terms: Policy, readings: Readings, area: Area) -> Statement {
   // Every valid policy gets a statement, whatever the readings are.

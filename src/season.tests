@@ -1,3 +1,4 @@
+import json
 import time { Date }
 import ./downpours { DownpourCover }
 import ./dry_spells { DrySpellCover }
@@ -83,4 +84,34 @@ test "the area is applied to the nearest paisa, up to the largest there is" {
   expect for_area(50, 0.0001) == 0.01
   expect for_area(49.99, 0.0001) == 0
   expect for_area(100_000_000, 100_000_000) == 10_000_000_000_000_000
+}
+
+test "a missing day in the sowing window counts only up to the sowing date" {
+  terms = Policy { ..sample, sowing: sowing.SowingRule { ..sample.sowing, closes: june(9) } }
+  expect not settle(terms, main_gauge([20, 9, 9, 9, 9, 9, 9]), 1).is_provisional()
+
+  var readings = main_gauge([0; 15])
+  readings[june(9)] = Report { main: none, backup: none }
+  expect settle(terms, readings, 1).missing_day_count() == 1
+}
+
+test "a missing day in both the sowing window and a phase is counted once" {
+  expect settle(sample, main_gauge([20, -999, 9, 9, 9, 9, 9]), 1).missing_day_count() == 1
+}
+
+// The command wrote this before statements had `provisional`.
+const older_statement: Str = `{"policy":"Old","area_ha":1.0000,"sum_insured":100.00,"sowing":{"date":"2026-06-11","rain":[{"date":"2026-06-11","rain":{"main":50.00}}],"missing":[]},"phases":[{"name":"Growth","days":[{"date":"2026-06-12","rain":{"backup":3.00}}],"dry_spells":[],"downpours":[],"due_per_ha":0.00,"paid_per_ha":0.00}],"due_per_ha":0.00,"paid_per_ha":0.00,"payout":0.00}`
+
+test "a saved statement is judged by its days, with or without `provisional`" {
+  ending = each("}", `,"provisional":false}`, `,"provisional":true}`)
+  saved = older_statement.trim_suffix("}") + ending
+  expect not json.decode_strict<Statement>(saved).is_provisional()
+
+  with_gap = each(
+    saved.replace(`"missing":[]`, `"missing":["2026-06-10"]`),
+    saved.replace(`{"backup":3.00}`, `"missing"`),
+  )
+  statement = json.decode_strict<Statement>(with_gap)
+  expect statement.is_provisional()
+  expect json.encode(statement).ends_with(`"provisional":true}`)
 }

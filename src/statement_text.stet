@@ -23,7 +23,10 @@ pub fn describe(statement: Statement) -> Text {
     out += row("Capped at", money(statement.paid_per_ha))
   }
 
-  out + "\nPayout for {area}: Rs {money(statement.payout)}\n"
+  payout = "for {area}: Rs {money(statement.payout)}"
+  if not statement.is_provisional() { return out + "\nPayout {payout}\n" }
+  gaps = statement.missing_day_count().with_noun("day has", "days have")
+  out + "\nProvisional payout {payout} ({gaps} no reading)\n"
 }
 
 fn describe_sowing(sown: Sowing) -> Text {

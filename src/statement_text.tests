@@ -30,8 +30,9 @@ test "a sowing date that rests on missing readings says so" {
 }
 
 test "a name can't add a line to the statement" {
-  terms = Policy { ..parse_policy(groundnut), name: "A\nPayout" }
-  expect describe(settle(terms, Readings(), 1)).count("\nPayout") == 1
+  terms = Policy { ..parse_policy(groundnut), name: "A\nPayout\nProvisional payout" }
+  text = describe(settle(terms, Readings(), 1))
+  expect text.count("\nPayout") == 0 and text.count("\nProvisional payout") == 1
 }
 
 test "dates in a row are listed as a range" {
@@ -156,7 +157,17 @@ test "the text gives every payment with its days, and nothing else" (seed: u32) 
   (area, insured) = lines[1].cut_text(" ha, insured for Rs ")
   expect Hectares.read(area) == sample.area
   expect read_line(insured else "").numbers == [statement.sum_insured.units]
-  payout = lines[lines.size - 1].strip_prefix("Payout for {area} ha: Rs ")
+
+  // The last line counts the days that the lines above it name as missing.
+  gaps = body.filter(line => line.words.ends_with("No reading:")).sum(line => line.dates.size)
+  last = lines[lines.size - 1]
+  payout = if gaps == 0 {
+    last.strip_prefix("Payout for {area} ha: Rs ")
+  } else {
+    ending = " ({gaps} {if gaps == 1 { "day has" } else { "days have" }} no reading)"
+    last.strip_prefix("Provisional payout for {area} ha: Rs ")?.strip_suffix(ending)
+  }
+
   expect read_line(payout else "").numbers == [statement.payout.units]
 }
 

@@ -51,6 +51,8 @@ with open("readings.csv", "w") as file:
 command = [os.environ["PROGRAM"], "policy.json", "readings.csv", "--area", str(most)]
 text = subprocess.check_output(command, text=True)
 assert "to 9999-12-31" in text
-assert text.endswith(f"Payout for {most} ha: Rs {most * most:,}.00\n"), text[-200:]
+silent_days = longest * len(range(2, phase_count + 1, 4))
+payout = f"Provisional payout for {most} ha: Rs {most * most:,}.00"
+assert text.endswith(f"{payout} ({silent_days:,} days have no reading)\n"), text[-200:]
 text = subprocess.check_output(command + ["--json"], text=True)
-assert text.endswith(f'"payout":{most * most}.00}}\n'), text[-200:]
+assert text.endswith(f'"payout":{most * most}.00,"provisional":true}}\n'), text[-200:]

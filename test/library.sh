@@ -11,7 +11,8 @@ stet add "$library" insurer/monsoon
 cp "$library/examples/groundnut.json" "$library/examples/readings.csv" src/
 
 cat > src/main.stet <<'END'
-import insurer/monsoon { Report, describe, parse_policy, parse_readings, settle }
+import json
+import insurer/monsoon { Report, Statement, describe, is_provisional, parse_policy, parse_readings, settle }
 
 const policy_json: Str = embed "groundnut.json"
 const readings_csv: Str = embed "readings.csv"
@@ -20,7 +21,9 @@ fn main() {
   terms = parse_policy(policy_json)
   var readings = parse_readings(readings_csv)
   readings[terms.sowing.opens] = Report { main: 0, backup: 90 }  // This changes nothing.
-  Console.print(describe(settle(terms, readings, 1.5)).trim_end())
+  statement = json.decode<Statement>(json.encode(settle(terms, readings, 1.5)))
+  if not is_provisional(statement) { panic("the example has a missing day") }
+  Console.print(describe(statement).trim_end())
 }
 END
 
