@@ -98,6 +98,9 @@ this is true of its statement:
 
 These are proved too:
 
+- `is_provisional` is true exactly when a statement names a missing day, up to the sowing date or
+  in a phase.
+- A final statement stays just as it is, whatever readings are supplied for days that had none.
 - A scale pays by the last row reached, and never less for a larger measurement.
 - Had a dry day's reading been lost, that phase's shortfall would be smaller, unless it was none
   already, and would pay no more.
@@ -128,8 +131,10 @@ The proofs rely on those checks.
   once each, in order. Whole statements are compared with a separate slow model, on generated
   policies, scales, readings and areas. Their phases last up to 10 days.
 - Reading CSV and JSON, and which inputs are accepted or refused.
-- Writing the statement. On generated seasons, the text is read back for each payment and its days,
-  and the command's text and JSON are compared with the library's statement.
+- Writing the statement, with its last line, its count of missing days and the JSON's `provisional`.
+  On generated seasons, the text is read back for each payment and its days, and the command's text
+  and JSON are compared with the library's statement.
+- Reading back a saved statement, with or without `provisional`.
 - That another project can add the library and call it.
 - The command's exit codes, and that the built program settles a season with every number at its
   limit.

@@ -34,7 +34,11 @@ pub fn settle(terms: Policy, readings: Readings, area: Area) -> Statement {
 }
 
 // Whether a statement names a day with no reading, so that its payout may still go up or down.
-pub fn is_provisional(statement: Statement) -> Bool { statement.is_provisional() }
+pub fn is_provisional(statement: Statement) -> Bool {
+  claim result == statement.is_provisional()
+
+  statement.is_provisional()
+}
 
 // Writes a statement for a person to read.
 pub fn describe(statement: Statement) -> Text {

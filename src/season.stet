@@ -1,5 +1,8 @@
 // Settles a season. This is the library's main call.
+part proofs/season
+
 import json { Json }
+import time { Date }
 import ./gauges { Readings, days_from, rain_on }
 import ./phases { Phase, PhaseStatement }
 import ./policy { Policy }
@@ -23,7 +26,15 @@ pub fn Statement.missing_day_count(self) -> Int {
 }
 
 // Whether the payout may still go up or down, once the missing readings are supplied.
-pub fn Statement.is_provisional(self) -> Bool { @missing_day_count() > 0 }
+pub fn Statement.is_provisional(self) -> Bool {
+  claim never panics
+  claim result
+    == (not @sowing.missing.is_empty() or any phase in @phases {
+      any day in phase.days { day.rain is :missing }
+    })
+
+  @missing_day_count() > 0
+}
 
 // A statement as it's written in JSON.
 data SavedStatement {
@@ -130,6 +141,11 @@ pub fn settle(terms: Policy, readings: Readings, area: Area) -> Statement {
   // The phases have the policy's lengths, and follow one another from the day after sowing.
   claim follow_on(result.phases, terms.phases, result.sowing.date.day_number() + 1)
 
+  // Of the readings, only a phase's own days have a say in its statement.
+  claim every at, phase in result.phases {
+    phase == terms.phases[at].assess(phase.days, terms.dry_below_mm)
+  }
+
   rule = terms.sowing
   sown =
     rule.find(days_from(readings, rule.opens.day_number(), rule.window_days(), terms.max_daily_mm))
@@ -188,6 +204,9 @@ fn assess_phases(terms: Policy, readings: Readings, first_day: Int) -> List<Phas
   claim every phase in result { is_faithful(phase, terms, readings) }
   claim share_no_day(result)
   claim follow_on(result, terms.phases, first_day)
+  claim every at, phase in result {
+    phase == terms.phases[at].assess(phase.days, terms.dry_below_mm)
+  }
 
   var assessed = List<PhaseStatement>(), next_day = first_day
   for at, phase in terms.phases {

@@ -75,3 +75,21 @@ pub fn SowingRule.find(self, window: [Day]) -> Sowing {
     missing: gauges.missing_dates(window[..sown + 1]),
   }
 }
+
+// If no day up to sowing was missing, readings that are supplied for other days can't move it.
+pub proof fn sowing_without_gaps_stands(
+  rule: SowingRule,
+  window: [Day],
+  sown: Sowing,
+  later: [Day],
+  sown_later: Sowing,
+) {
+  require later.size == window.size,
+    every at, day in window { day.rain is :missing or day == later[at] }
+  require rule.gives(sown, window), rule.gives(sown_later, later), sown.missing.is_empty()
+  claim sown_later == sown
+
+  prove every at in 0..window.size {
+    if gauges.lists_gaps(sown.missing, window[..at + 1]) { later[..at + 1] == window[..at + 1] }
+  }
+}
