@@ -25,7 +25,6 @@ pub proof fn final_statement_stands(
     spec window = days_from(readings, opens, count, terms.max_daily_mm)
     spec later_window = days_from(later, opens, count, terms.max_daily_mm)
     prove every at, day in window { day.date == later_window[at].date }
-    prove every at, day in window { day.rain is :missing or day == later_window[at] }
     sowing.sowing_without_gaps_stands(
       terms.sowing, window, first.sowing, later_window, second.sowing,
     )
@@ -34,7 +33,6 @@ pub proof fn final_statement_stands(
       prove every offset, day in phase.days { second.phases[at].days[offset] == day }
     }
 
-    prove every at, phase in first.phases { second.phases[at] == phase }
     prove second.phases == first.phases
   }
 }
