@@ -164,3 +164,17 @@ test "a payout from half a season's file, or last year's, is provisional" with s
       == "Provisional payout for 1.5 ha: Rs 0.00 (86 days have no reading)"
   })
 }
+
+test "a policy with a dry spell longer than its phase gets no statement" with scenarios {
+  with_tool(() => {
+    write_file("policy", groundnut.replace(`"from_days": 12`, `"from_days": 30`))
+    expect last_line_for(gauge_rows)
+      == "Provisional payout for 1.5 ha: Rs 20,381.25 (1 day has no reading)"
+
+    write_file("policy", groundnut.replace(`"from_days": 12`, `"from_days": 31`))
+    expect run_command("policy rain --area 1.5") == CommandResult {
+      exit_code: 1,
+      stderr: "monsoon: policy: \"phases[1]\": must have no dry_spell from_days above its days\n",
+    }
+  })
+}

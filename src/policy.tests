@@ -41,3 +41,42 @@ test "days that don't fit together are refused" {
   expect refusal("06-30", "06-09") == `"sowing": must be open for 1 to 1000 days`
   expect refusal("2026-06", "9999-11") == "must end by the year 9999"
 }
+
+test "a scale with no rows is refused" {
+  (path, rows) = each(
+    ("phases[0].shortfall", `{ "from_mm": 0, "per_mm": 80 }, { "from_mm": 60, "pay": 8000 }`),
+    ("phases[1].dry_spell", `{ "from_days": 7, "pay": 2000 }, { "from_days": 12, "pay": 5000 }`),
+    (
+      "phases[2].downpour",
+      `{ "from_mm": 80, "pay": 1000, "per_mm": 75 }, { "from_mm": 200, "pay": 10000 }`,
+    ),
+  )
+  expect refusal(rows, "") == "\"{path}.scale\": must have at least one row"
+}
+
+test "a dry spell may be as long as its phase, and no longer" {
+  expect refusal(`"from_days": 12`, `"from_days": 30`) == "accepted"
+  expect refusal(`"from_days": 12`, each(`"from_days": 31`, `"from_days": 120`))
+    == `"phases[1]": must have no dry_spell from_days above its days`
+}
+
+test "a shortfall may be all of the need, and no more" {
+  expect refusal(`"from_mm": 60`, `"from_mm": 70`) == "accepted"
+  expect refusal(`"from_mm": 60`, `"from_mm": 70.01`)
+    == `"phases[0].shortfall": must have no from_mm above need_mm`
+}
+
+test "a downpour may be all that the gauges can report, and no more" {
+  row = `"from_mm": 200, "pay": 10000`
+  expect refusal(row, `"from_mm": 1200, "pay": 90000`) == "accepted"
+  expect refusal(row, `"from_mm": 1200.01, "pay": 90000`)
+    == `"phases[2].downpour": must have no from_mm above over_days times max_daily_mm`
+}
+
+test "sowing rain may be all that the gauges can report, and no more" {
+  (closes, most) = each(("06-30", "1800"), ("06-11", "1200"))
+  rule = `06-30", "rain_mm": 40`
+  expect refusal(rule, "{closes}\", \"rain_mm\": {most}") == "accepted"
+  expect refusal(rule, "{closes}\", \"rain_mm\": {most}.01")
+    == "must have sowing rain_mm at most max_daily_mm times the smaller of within_days and the window's days"
+}
