@@ -24,9 +24,6 @@ The spec is silent on these, and each changes what a farmer is paid.
    earns nothing. The alternative is to count it at the limit.
 8. **Does `-` mean a lost reading, or no rain?** It's taken as lost. If a monitor uses it for no
    rain, their dry days go to the backup gauge, or are missing.
-9. **Should a policy with a term that can never be met be refused?** It's accepted, as with an empty
-   scale, a dry spell longer than its phase, or more sowing rain than the gauges can report. So a
-   typing error there silently changes the payout.
 
 ## Rules that must always hold
 1. A missing reading is never treated as a dry day.

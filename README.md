@@ -71,6 +71,18 @@ Money is in rupees for each hectare. Money and rain have up to two decimal place
 | `pays` | Whether `each` dry spell or downpour in the phase is paid, or only the `worst`. |
 | `scale` | The last row whose `from_mm` or `from_days` is reached gives its `pay`, plus any `per_mm` for each millimetre beyond `from_mm`. |
 
+A term that can never be met is probably a typing error, so a policy is refused if it has:
+
+- a scale with no rows;
+- a dry spell row whose `from_days` is more than its phase's `days`;
+- a shortfall row whose `from_mm` is more than `need_mm`;
+- a downpour row whose `from_mm` is more than `over_days` times `max_daily_mm`;
+- a sowing `rain_mm` that's more than `max_daily_mm` times the smaller of `within_days` and the
+  window's days.
+
+Exactly reaching a limit is allowed. The message names the term, and its phase by position, where
+`phases[0]` is the first.
+
 ## What's proved
 
 For any valid policy, readings and area, `settle` ends without a panic or an overflow, and all of
@@ -120,17 +132,18 @@ These are proved too:
 
 ## What's checked at run time
 
-A policy's and an area's limits, such as that a scale rises and that the season ends by the year
-9999, are checked as each value is read or built. So is that a statement's phases, events and sowing
-rain each cite 1 to 1,000 days. Bad input is refused, and a bad value that's built in code panics.
-The proofs rely on those checks.
+A policy's and an area's limits, such as that a scale rises, that its rows can be reached and that
+the season ends by the year 9999, are checked as each value is read or built. So is that a
+statement's phases, events and sowing rain each cite 1 to 1,000 days. Bad input is refused, and a
+bad value that's built in code panics. The proofs rely on those checks.
 
 ## What's only tested
 
 - Which downpours are cited when several choices pay the same, and that missing dates are listed
   once each, in order. Whole statements are compared with a separate slow model, on generated
   policies, scales, readings and areas. Their phases last up to 10 days.
-- Reading CSV and JSON, and which inputs are accepted or refused.
+- Reading CSV and JSON, and which inputs are accepted or refused. On generated policies, each term
+  is tried at, and just beyond, the most that the driest or wettest season reaches.
 - Writing the statement, with its last line, its count of missing days and the JSON's `provisional`.
   On generated seasons, the text is read back for each payment and its days, and the command's text
   and JSON are compared with the library's statement.

@@ -4,10 +4,15 @@ part proofs/downpours
 import ./events { Event, Pays, are_apart }
 import ./gauges { Day, hundredths_measured, measured_rain }
 import ./scales { RainScale, due_for_rain, paise_for_rain }
-import ./units { DayCount, Mm, Rupees, most_days, most_hundredths_a_day, most_paise_a_day }
+import ./units { DayCount, Depth, Mm, Rupees, most_days, most_hundredths_a_day, most_paise_a_day }
 
 // The scale is read at the rain measured on `over_days` days in a row.
 pub data DownpourCover { over_days: DayCount, pays: Pays, scale: RainScale }
+
+// Whether valid readings can add up to enough rain to reach every row.
+pub fn DownpourCover.is_reachable(self, max_daily: Depth) -> Bool {
+  @scale.all(band => band.from_mm <= max_daily * @over_days)
+}
 
 // How one burst, or a choice of them, compares with another. Money decides, and rain breaks a tie
 // so that the statement cites the heart of a storm.

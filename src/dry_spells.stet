@@ -2,10 +2,15 @@
 import ./events { Event, Pays, are_apart }
 import ./gauges { Day }
 import ./scales { DayScale, due_for_days, paise_for_days }
-import ./units { Depth, most_days }
+import ./units { DayCount, Depth, most_days }
 
 // The scale is read at the length of a run.
 pub data DrySpellCover { pays: Pays, scale: DayScale }
+
+// Whether a phase of this many days is long enough to reach every row.
+pub fn DrySpellCover.fits_in(self, days: DayCount) -> Bool {
+  @scale.all(step => step.from_days <= days)
+}
 
 spec fn was_measured_dry(day: Day, dry_below: Depth) -> Bool {
   match day.rain {

@@ -205,11 +205,17 @@ fn Terms.policy(self) -> Policy {
       cap_per_ha: Rupees(phase.cap) * 10,
       shortfall: ShortfallCover {
         need_mm: Mm(phase.need),
-        scale: [Band { from_mm: 10, per_mm: 2 }, Band { from_mm: 100, pay: 400 }],
+        scale: [
+          Band { from_mm: Mm(min(phase.need, 10)), per_mm: 2 },
+          Band { from_mm: 100, pay: 400 },
+        ].filter(band => band.from_mm <= Mm(phase.need)),
       },
       dry_spell: DrySpellCover {
         pays: phase.pays,
-        scale: [Step { from_days: 2, pay: 100 }, Step { from_days: 4, pay: 300 }],
+        scale: [
+          Step { from_days: min(phase.days(), 2), pay: 100 },
+          Step { from_days: 4, pay: 300 },
+        ].filter(step => step.from_days <= phase.days()),
       },
       downpour: DownpourCover {
         over_days: phase.over_days,

@@ -13,7 +13,9 @@ pub data Phase {
   shortfall: ShortfallCover? = none,
   dry_spell: DrySpellCover? = none,
   downpour: DownpourCover? = none,
-} where (downpour?.over_days else 1) <= days, "must last at least its downpour's over_days"
+}
+  where (downpour?.over_days else 1) <= days, "must last at least its downpour's over_days",
+    dry_spell?.fits_in(days) else true, "must have no dry_spell from_days above its days"
 
 pub data PhaseStatement {
   name: Text,

@@ -71,6 +71,9 @@ test "a downpour may be all that the gauges can report, and no more" {
   expect refusal(row, `"from_mm": 1200, "pay": 90000`) == "accepted"
   expect refusal(row, `"from_mm": 1200.01, "pay": 90000`)
     == `"phases[2].downpour": must have no from_mm above over_days times max_daily_mm`
+  expect parse_policy(
+    groundnut.replace(`"max_daily_mm": 600`, `"max_daily_mm": 99`)
+  ) fails json.Error { path: "phases[2].downpour", .. }
 }
 
 test "sowing rain may be all that the gauges can report, and no more" {

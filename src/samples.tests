@@ -40,8 +40,15 @@ fn draw_policy(edit rng: Rng) -> Policy {
   // The seasons run across the ends of months and years, and through 29 February 2028.
   opens = june(rng.between(1, 700))
   dry_below_mm = Mm.units(1 + up_to(edit rng, 500))
+  max_daily_mm = dry_below_mm + Mm.units(up_to(edit rng, 20_000))
   var phases = List<Phase>()
-  for number in 1..=rng.between(1, 4) { phases.push(draw_phase(edit rng, "Phase {number}")) }
+  for number in 1..=rng.between(1, 4) {
+    phases.push(draw_phase(edit rng, "Phase {number}", max_daily_mm))
+  }
+
+  window_days = rng.between(1, 8)
+  within_days = rng.between(1, 5)
+  most_sowing_rain = max_daily_mm * min(within_days, window_days)
 
   Policy {
     name: "Sample",
@@ -52,27 +59,29 @@ fn draw_policy(edit rng: Rng) -> Policy {
       none
     },
     dry_below_mm,
-    max_daily_mm: dry_below_mm + Mm.units(up_to(edit rng, 20_000)),
+    max_daily_mm,
     sowing: SowingRule {
       opens,
-      closes: opens.plus_days(rng.below(8)) else panic("tests stay near 2026"),
-      rain_mm: Mm.units(1 + up_to(edit rng, 8000)),
-      within_days: rng.between(1, 5),
+      closes: opens.plus_days(window_days - 1) else panic("tests stay near 2026"),
+      rain_mm: min(Mm.units(1 + up_to(edit rng, 8000)), most_sowing_rain),
+      within_days,
     },
     phases,
   }
 }
 
 // The model tries every choice of downpours, so a phase is kept short.
-fn draw_phase(edit rng: Rng, name: Str) -> Phase {
+fn draw_phase(edit rng: Rng, name: Str, max_daily: Mm) -> Phase {
   days = rng.between(1, 10)
   var phase = Phase { name, days, cap_per_ha: Rupees.units(up_to(edit rng, 1_000_000)) }
-  shortfall = ShortfallCover { need_mm: Mm.units(up_to(edit rng, 20_000)), scale: bands(edit rng) }
-  dry_spell = DrySpellCover { pays: one_of(edit rng, Pays.all), scale: steps(edit rng) }
+  need_mm = Mm.units(up_to(edit rng, 20_000))
+  over_days = rng.between(1, min(days, 4))
+  shortfall = ShortfallCover { need_mm, scale: bands(edit rng, need_mm) }
+  dry_spell = DrySpellCover { pays: one_of(edit rng, Pays.all), scale: steps(edit rng, days) }
   downpour = DownpourCover {
-    over_days: rng.between(1, min(days, 4)),
+    over_days,
     pays: one_of(edit rng, Pays.all),
-    scale: bands(edit rng),
+    scale: bands(edit rng, max_daily * over_days),
   }
 
   if rng.chance(0.75) { phase = Phase { ..phase, shortfall } }
@@ -81,13 +90,10 @@ fn draw_phase(edit rng: Rng, name: Str) -> Phase {
   phase
 }
 
-fn row_count(edit rng: Rng) -> Int {
-  if rng.chance(0.05) { 0 } else { rng.between(1, 4) }
-}
-
-fn bands(edit rng: Rng) -> List<Band> {
-  var rows = List<Band>(), from = up_to(edit rng, 4000), pay = 0
-  for _ in 0..row_count(edit rng) {
+// A row that would start beyond `most` starts just there, and is the last.
+fn bands(edit rng: Rng, most: Mm) -> List<Band> {
+  var rows = List<Band>(), from = min(up_to(edit rng, 4000), most.units), pay = 0
+  for _ in 0..rng.between(1, 4) {
     pay += up_to(edit rng, 40_000)
     per_mm = if rng.chance(0.4) { 0 } else { up_to(edit rng, 2000) }
     rows.push(Band {
@@ -96,7 +102,8 @@ fn bands(edit rng: Rng) -> List<Band> {
       per_mm: Rupees.units(per_mm),
     })
 
-    width = 1 + up_to(edit rng, 4000)
+    if from == most.units { break }
+    width = min(1 + up_to(edit rng, 4000), most.units - from)
     from += width
     pay += (per_mm * width).ceil_div(100)
   }
@@ -104,10 +111,11 @@ fn bands(edit rng: Rng) -> List<Band> {
   rows
 }
 
-fn steps(edit rng: Rng) -> List<Step> {
+fn steps(edit rng: Rng, most: Int) -> List<Step> {
   var rows = List<Step>(), from_days = 0, pay = 0
-  for _ in 0..row_count(edit rng) {
-    from_days += rng.between(1, 2)
+  for _ in 0..rng.between(1, 4) {
+    if from_days == most { break }
+    from_days = min(from_days + rng.between(1, 2), most)
     pay += up_to(edit rng, 100_000)
     rows.push(Step { from_days, pay: Rupees.units(pay) })
   }

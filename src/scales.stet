@@ -8,7 +8,8 @@ import ./units { Amount, DayCount, Depth, Rate, TotalDepth }
 pub data Band { from_mm: Depth, pay: Rate = 0, per_mm: Rate = 0 }
 
 pub type RainScale = List<Band>
-  where bands_rise(it), "must have from_mm rising, and never pay less for more millimetres"
+  where not it.is_empty(), "must have at least one row",
+    bands_rise(it), "must have from_mm rising, and never pay less for more millimetres"
 
 fn bands_rise(bands: [Band]) -> Bool {
   every at in 1..bands.size { bands[at - 1].leads_to(bands[at]) }
@@ -62,7 +63,8 @@ pub fn due_for_rain(scale: [Band], measured: TotalDepth) -> Amount {
 pub data Step { from_days: DayCount, pay: Rate }
 
 pub type DayScale = List<Step>
-  where steps_rise(it), "must have from_days rising, and never pay less for more days"
+  where not it.is_empty(), "must have at least one row",
+    steps_rise(it), "must have from_days rising, and never pay less for more days"
 
 fn steps_rise(steps: [Step]) -> Bool {
   every at in 1..steps.size {

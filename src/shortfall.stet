@@ -5,6 +5,7 @@ import ./units { Amount, Depth, Mm, TotalDepth, most_days, most_paise_a_day }
 
 // The scale is read at the millimetres by which the phase fell short of `need_mm`.
 pub data ShortfallCover { need_mm: Depth, scale: RainScale }
+  where scale.all(band => band.from_mm <= need_mm), "must have no from_mm above need_mm"
 
 // The working behind a shortfall. It rests on all the days of its phase.
 pub data Shortfall {

@@ -11,6 +11,11 @@ pub data SowingRule { opens: Date, closes: Date, rain_mm: Depth, within_days: Da
 
 pub fn SowingRule.window_days(self) -> DayCount { @closes.day_number() - @opens.day_number() + 1 }
 
+// Whether valid readings can add up to sowing rain.
+pub fn SowingRule.is_reachable(self, max_daily: Depth) -> Bool {
+  @rain_mm <= max_daily * min(@within_days, @window_days())
+}
+
 pub data Sowing {
   // The phases start on the day after this.
   date: Date,
