@@ -1,29 +1,11 @@
 # Notes
 
 ## Open questions
-The spec is silent on these, and each changes what a farmer is paid.
-
-1. **What is a shortfall when a day has no reading?** Adding up only the measured days would count
-   the missing day as dry, and paying nothing would let one lost reading cancel a drought. So a
-   missing day is credited with its daily share of the rain that the phase needs, and never with
-   less than a rainy day.
-2. **What if a reading is missing while we wait for sowing rain?** Only measured rain can show that
-   it came, so the phases start from the first date that the readings prove, and the statement is
-   provisional. A missing day adds nothing to a downpour either.
-3. **What if sowing rain never comes?** The phases start the day after the sowing window closes, so
-   the worst drought is still covered.
-4. **Does a dry spell or a downpour carry on into the next phase?** No. Each phase is measured on
-   its own days, so a spell that straddles two phases may be too short to pay in either.
-5. **Which overlapping downpours are paid under `each`?** Those that share no day and together pay
-   the most, so more rain never earns less on that scale. One long storm can then count as two. A
-   policy that doesn't want that can pay only the `worst`.
-6. **May a broken drought pay more than an unbroken one?** Under `each`, it does. On the example's
-   scale, 30 dry days earn Rs 5,000 a hectare, but Rs 10,000 if the 15th is wet or its reading is
-   lost. So withholding a reading can pay. The alternative is to price a run by its best split.
-7. **What if both gauges agree on more than `max_daily_mm`?** The day is missing, so a record storm
-   earns nothing. The alternative is to count it at the limit.
-8. **Does `-` mean a lost reading, or no rain?** It's taken as lost. If a monitor uses it for no
-   rain, their dry days go to the backup gauge, or are missing.
+1. **Does a day that the backup gauge supplies "lack a reading"?** It's taken not to, since it isn't
+   missing. So a final statement can still change if the main gauge's reading for such a day turns
+   up later, or if a reading is corrected.
+2. **Should a term that can be met, but pays nothing, be refused?** It's accepted, as with a cap of
+   0, a `need_mm` of 0, or a rain scale whose rows have neither `pay` nor `per_mm`.
 
 ## Rules that must always hold
 1. A missing reading is never treated as a dry day.
@@ -37,7 +19,18 @@ The spec is silent on these, and each changes what a farmer is paid.
 8. A statement is provisional exactly when it names a missing day.
 
 ## Other rules
-- A missing day's share of the need is rounded up to 0.01 mm.
+- In a shortfall, a missing day is credited with its daily share of the phase's need, rounded up to
+  0.01 mm, and never with less than a rainy day. Otherwise it would count as dry.
+- Without sowing rain, the phases start the day after the window closes, so the worst drought is
+  still covered.
+- Dry spells and downpours stop at a phase's end, so a spell that straddles two phases may be too
+  short to pay in either.
+- Under `each`, overlapping downpours are chosen to share no day and together pay the most. One long
+  storm can then count as two.
+- A broken drought pays what the table gives for each run, even if that's more than for an unbroken
+  one. Where a lost reading broke it, the statement is provisional.
+- A reading above `max_daily_mm` is a fault, even on both gauges, and the day is then missing.
+- `-` is a lost reading, and not a day of no rain. README.md lists all such marks.
 - Each payment for a hectare is rounded to the nearest paisa, with halves going up. The area is
   applied once, after the caps, and rounded the same way. So is the sum insured.
 - Days after the file's last row are missing days, so a statement made before the season ends, or
@@ -56,6 +49,6 @@ The spec is silent on these, and each changes what a farmer is paid.
   run over several lines, unless a date stands alone in it between commas or line ends.
 - Rows and columns may be in any order, and other columns are ignored.
 - A policy is refused if it has an unknown or repeated field, a scale that is out of order or dips,
-  or a downpour that is longer than its phase.
+  or a downpour that is longer than its phase. If it has several faults, the message names one.
 - So that the arithmetic stays exact, a policy's amounts are at most Rs 100,000,000, its depths
   100,000 mm, each phase and the sowing window 1,000 days, and the area 100,000,000 ha.
