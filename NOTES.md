@@ -1,11 +1,11 @@
 # Notes
 
 ## Open questions
-1. **Does a day that the backup gauge supplies "lack a reading"?** It's taken not to, since it isn't
-   missing. So a final statement can still change if the main gauge's reading for such a day turns
-   up later, or if a reading is corrected.
-2. **Should a term that can be met, but pays nothing, be refused?** It's accepted, as with a cap of
-   0, a `need_mm` of 0, or a rain scale whose rows have neither `pay` nor `per_mm`.
+1. **Should a payment wait for the main gauge?** A phase that the backup gauge completed has no
+   missing day, so it's assured and paid. If the main reading then turns up and lowers the payout,
+   the farm has been overpaid. Rule 9 is taken to cover only readings for days that had none.
+2. **Should a roll be refused if stray quotes, such as ditto marks, join its rows?** The ticket
+   doesn't list that fault. It's refused, since a farm would otherwise drop out of the register.
 
 ## Rules that must always hold
 1. A missing reading is never treated as a dry day.
@@ -17,8 +17,15 @@
 7. A final statement rests on measured days alone: supplying a reading for any day that lacks one
    never changes it.
 8. A statement is provisional exactly when it names a missing day.
+9. A farm that starts unpaid, and is settled from each register in turn as missing readings arrive,
+   is never overpaid, and ends with exactly its final payout.
+10. Every farm is listed once, and no other farm or station affects its amounts.
 
 ## Other rules
+- A day that the backup gauge supplies isn't missing. A corrected reading, or a late main one, may
+  change a final statement.
+- A term that can be met, but pays nothing, is accepted, as with a cap of 0, a `need_mm` of 0, or a
+  rain scale whose rows have neither `pay` nor `per_mm`.
 - In a shortfall, a missing day is credited with its daily share of the phase's need, rounded up to
   0.01 mm, and never with less than a rainy day. Otherwise it would count as dry.
 - Without sowing rain, the phases start the day after the window closes, so the worst drought is
@@ -44,10 +51,26 @@
 - Readings are refused if a date has two rows that differ, or a number can't be read exactly, such
   as `1O` or `2.499`. So is a mark that README.md doesn't list, such as `—`, a row with too few or
   too many cells, and a column name that's used twice. That holds even for a row outside the season,
-  or a backup reading that isn't needed.
+  or a backup reading that isn't needed. With a roll, a bad date, a bad reading or two rows that
+  differ only hold their station.
 - Readings are refused if stray quotes, such as ditto marks, join rows together. A quoted remark may
   run over several lines, unless a date stands alone in it between commas or line ends.
 - Rows and columns may be in any order, and other columns are ignored.
+- A row whose cells are all blank is skipped, in a roll and in readings, however many cells it has,
+  and even above the header. It still counts in line numbers.
+- A farm's assured amount counts only the phases with no missing day, and none if a day is missing
+  in the sowing window, up to and including the sowing date. It's paid that, less what it has had.
+- Only a final statement shows an overpayment, which is never set against another farm.
+- Names of farms and stations match regardless of surrounding spaces and of the capitals A to Z.
+- A held station is reported with its first fault, and spelled as on that line. One with no rows is
+  spelled as for its first farm. They're reported in the roll's order.
+- A roll is also refused for a row with too few or too many cells, a column name that's used twice,
+  or joined rows. A quoted cell may run over several lines, unless its first and last lines have
+  just the commas that would make whole rows of them.
+- `paid` is a plain number, so `6,281.25`, `Rs 500` and `NA` are refused.
+- `--farm` checks the whole roll and readings, but prints no total, and ignores other held stations.
+- In the register's JSON, a held farm's `payout` is null. The count of farms has commas, as in
+  "200,000 farms".
 - A policy is refused if it has an unknown or repeated field, a scale that is out of order or dips,
   or a downpour that is longer than its phase. If it has several faults, the message names one.
 - So that the arithmetic stays exact, a policy's amounts are at most Rs 100,000,000, its depths
