@@ -2,6 +2,7 @@
 import csv
 import time { Date }
 import ./gauges { Readings, Report }
+import ./sheet { Sheet }
 import ./units { Mm }
 
 pub data ReadingsError { line: Size, reason: Reason }
@@ -38,23 +39,20 @@ pub fn parse_readings(text: Str) -> Readings {
 }
 
 fn read_rows(text: Str) -> Readings {
-  var reader = csv.named_reader(text, ',')
-
-  // This comes first, since trimming a name can remove the line break that gives it away.
-  if joins_rows(reader.names) { fail refusal(reader, :joined_rows) }
-  reader.rename_columns(name => name.trim().lower_ascii())
+  var sheet = Sheet(text)
+  if joins_rows(sheet.cells()) { fail refusal(sheet, :joined_rows) }
   for column in Column.all {
-    if not reader.names.has(column.name) { fail refusal(reader, :no_column(column)) }
+    if not sheet.has_column(column.name) { fail refusal(sheet, :no_column(column)) }
   }
 
   var readings = Readings()
-  while reader.next() {
-    if joins_rows(reader.row) { fail refusal(reader, :joined_rows) }
-    date = Date.parse(cell(reader, :date)) else fail refusal(reader, :bad_date)
-    report = Report { main: reading(reader, :main_mm), backup: reading(reader, :backup_mm) }
+  while sheet.next() {
+    if joins_rows(sheet.cells()) { fail refusal(sheet, :joined_rows) }
+    date = Date.parse(sheet.cell(Column.date.name)) else fail refusal(sheet, :bad_date)
+    report = Report { main: reading(sheet, :main_mm), backup: reading(sheet, :backup_mm) }
 
     // Keeping either row would let the order of the file decide the payout.
-    if readings.get_or_insert(date, report) != report { fail refusal(reader, :conflict(date)) }
+    if readings.get_or_insert(date, report) != report { fail refusal(sheet, :conflict(date)) }
   }
 
   readings
@@ -78,21 +76,17 @@ fn means_lost(word: Str) -> Bool {
     or word is "m" | "missing" | "no data" | "err" | "error"
 }
 
-fn reading(reader: csv.Reader, column: Column) -> Mm? {
-  written = cell(reader, column)
+fn reading(sheet: Sheet, column: Column) -> Mm? {
+  written = sheet.cell(column.name)
   word = written.lower_ascii().replace(".", "")
   if word is "nil" | "t" | "tr" | "trace" { return 0 }
   if means_lost(word) { return none }
 
   // Anything else may be a measurement, such as the letter O for 0. It's refused, since skipping it
   // would hand a measured day to the other gauge.
-  Mm.read(written) else fail refusal(reader, :bad_number(column))
+  Mm.read(written) else fail refusal(sheet, :bad_number(column))
 }
 
-fn cell(reader: csv.Reader, column: Column) -> Str {
-  (reader.get(column.name) else panic("the header has every column")).trim()
-}
-
-fn refusal(reader: csv.Reader, take reason: Reason) -> ReadingsError {
-  ReadingsError { line: reader.line, reason }
+fn refusal(sheet: Sheet, take reason: Reason) -> ReadingsError {
+  ReadingsError { line: sheet.line(), reason }
 }

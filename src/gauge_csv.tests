@@ -44,6 +44,19 @@ test "a malformed file is refused at its line" {
   expect parse_readings("") fails ReadingsError { line: 1, reason: :no_column(:date) }
 }
 
+test "a row whose cells are all blank is skipped, wherever it is and however many it has" {
+  var lines: List<Text> = ["date,main_mm,backup_mm", "2026-06-01,1,2", "2026-06-02,3,4"]
+  plain = parse_readings(lines.join("\n"))
+  lines.insert(each(0..=3), each(",,", " , ,\t", ",", ",,,,,", " ", `"",""`))
+  expect parse_readings(lines.join("\n")) == plain
+}
+
+test "a skipped row keeps its line, and a row with any cell filled isn't skipped" {
+  expect rows(",,\n,,0") fails ReadingsError { line: 3, reason: :bad_date }
+  expect rows(",,\n,,,0") fails ReadingsError { line: 3, reason: :not_csv(:wrong_cell_count) }
+  expect parse_readings(",,\n,,\n") fails ReadingsError { line: 1, reason: :no_column(:date) }
+}
+
 fn complaint(text: Str) -> Text {
   _ = parse_readings(text) catch e { return "{e}" }
   "accepted"

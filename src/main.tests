@@ -19,6 +19,13 @@ test "the example's statement is printed" with scenarios {
   })
 }
 
+test "a last row of blank cells changes nothing" with scenarios {
+  with_tool(() => {
+    write_file("rain", gauge_rows + ",,\n")
+    expect run_command("policy rain --area 1.5") == CommandResult { stdout: expected }
+  })
+}
+
 test "the JSON statement has the reading of each day that it cites" with scenarios {
   with_tool(() => {
     printed = run_command("policy rain --area 1.5 --json").stdout
