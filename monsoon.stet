@@ -40,6 +40,13 @@ pub fn is_provisional(statement: Statement) -> Bool {
   statement.is_provisional()
 }
 
+// The part of a statement's payout that stands, whatever is supplied for its missing days.
+pub fn assured(statement: Statement) -> Amount {
+  claim result == statement.assured()
+
+  statement.assured()
+}
+
 // Writes a statement for a person to read.
 pub fn describe(statement: Statement) -> Text {
   claim never panics

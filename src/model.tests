@@ -172,6 +172,18 @@ fn model_missing_days(terms: Policy, readings: Readings) -> Int {
   terms.sowing.opens.through(last).count(date => depth(model_day(terms, readings, date)) is none)
 }
 
+fn model_assured(terms: Policy, readings: Readings, area: Area) -> Rupees {
+  statement = model(terms, readings, area)
+  for date in terms.sowing.opens.through(statement.sowing.date) {
+    if depth(model_day(terms, readings, date)) is none { return 0 }
+  }
+
+  complete = statement.phases.filter(phase => phase.days.all(day => depth(day) is not none))
+  var paid = min(complete.sum(phase => phase.paid_per_ha.units), terms.sum_insured_per_ha.units)
+  if terms.season_cap_per_ha is some(cap) { paid = min(paid, cap.units) }
+  Rupees.units(rounded(paid * area.units, 10_000))
+}
+
 // What the gauges report on a day, and the rain that should count. Dry is below 3 mm.
 table Weather     | main: Int? | backup: Int? | counts: Int? {
   dry             | 0          | 90           | 0
@@ -251,6 +263,7 @@ fn expect_match(sample: samples.Sample) {
   gaps = model_missing_days(sample.terms, sample.readings)
   expect statement.missing_day_count() == gaps
   expect statement.is_provisional() == (gaps > 0)
+  expect statement.assured() == model_assured(sample.terms, sample.readings, sample.area)
 }
 
 test "a season with any scales matches the model" (seed: u32) { expect_match(samples.draw(seed)) }
@@ -269,6 +282,7 @@ type Case =
   | payout_rounded
   | provisional
   | final_on_backup
+  | partly_assured
 
 fn Case.is_in(self, statement: Statement) -> Bool {
   match self {
@@ -290,6 +304,7 @@ fn Case.is_in(self, statement: Statement) -> Bool {
     :provisional => statement.is_provisional()
     :final_on_backup => not statement.is_provisional()
       and statement.phases.any(phase => phase.days.any(day => day.rain is :backup(_)))
+    :partly_assured => 0 < statement.assured() < statement.payout
   }
 }
 

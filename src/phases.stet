@@ -27,6 +27,11 @@ pub data PhaseStatement {
   paid_per_ha: Rate,
 }
 
+// A missing day's reading could change any of a phase's payments, so none of them is certain yet.
+pub fn PhaseStatement.assured_per_ha(self) -> Rate {
+  if @days.any(day => day.rain is :missing) { 0 } else { @paid_per_ha }
+}
+
 pub spec fn PhaseStatement.paise_cited(self) -> Int {
   (if @shortfall is some(found) { found.due_per_ha.units } else { 0 })
     + @dry_spells.sum(spell => spell.due_per_ha.units)

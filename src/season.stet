@@ -36,6 +36,18 @@ pub fn Statement.is_provisional(self) -> Bool {
   @missing_day_count() > 0
 }
 
+// What the season pays for each hectare, whatever is supplied for its missing days. A gap before
+// sowing could move every phase, so then nothing is certain.
+pub fn Statement.assured_per_ha(self) -> Rate {
+  if not @sowing.missing.is_empty() { return 0 }
+
+  // These phases are a part of the season, so they reach its cap only if `paid_per_ha` has.
+  min(@phases.sum(phase => Rupees(phase.assured_per_ha())), @paid_per_ha)
+}
+
+// The part of the payout that is already certain. On a final statement, that's all of it.
+pub fn Statement.assured(self) -> Amount { for_area(@assured_per_ha(), @area_ha) }
+
 // A statement as it's written in JSON.
 data SavedStatement {
   policy: Text,

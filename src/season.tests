@@ -99,6 +99,22 @@ test "a missing day in both the sowing window and a phase is counted once" {
   expect settle(sample, main_gauge([20, -999, 9, 9, 9, 9, 9]), 1).missing_day_count() == 1
 }
 
+test "only the phases with no missing day are assured, up to the season's cap" {
+  (season_cap_per_ha, assured): (Rate?, Rupees) = each((none, 1750), (800, 1750), (600, 1500))
+  statement = settle(Policy { ..sample, season_cap_per_ha }, main_gauge([0; 7]), 2.5)
+  expect statement.phases[1].paid_per_ha == 700
+  expect statement.assured() == assured
+}
+
+test "nothing is assured if a day is missing up to and including the sowing date" {
+  var readings = main_gauge([0; 8])
+  expect settle(sample, readings, 1).assured() == 1000
+
+  readings[june(each(1, 2))] = Report { main: none, backup: none }
+  expect settle(sample, readings, 1).payout == 1000
+  expect settle(sample, readings, 1).assured() == 0
+}
+
 // The command wrote this before statements had `provisional`.
 const older_statement: Str = `{"policy":"Old","area_ha":1.0000,"sum_insured":100.00,"sowing":{"date":"2026-06-11","rain":[{"date":"2026-06-11","rain":{"main":50.00}}],"missing":[]},"phases":[{"name":"Growth","days":[{"date":"2026-06-12","rain":{"backup":3.00}}],"dry_spells":[],"downpours":[],"due_per_ha":0.00,"paid_per_ha":0.00}],"due_per_ha":0.00,"paid_per_ha":0.00,"payout":0.00}`
 
