@@ -8,6 +8,7 @@ import ./src/dry_spells
 import ./src/events
 import ./src/gauge_csv
 import ./src/gauges
+import ./src/names
 import ./src/phases
 import ./src/policy
 import ./src/scales
@@ -22,6 +23,12 @@ pub fn parse_policy(text: Str) -> Policy fails json.Error { policy.parse_policy(
 
 // Reads CSV with the columns date, main_mm and backup_mm.
 pub fn parse_readings(text: Str) -> Readings fails ReadingsError { gauge_csv.parse_readings(text) }
+
+// Reads CSV with those columns and station. A bad date or reading makes only its station faulty.
+pub fn parse_stations(text: Str) -> Stations fails ReadingsError { gauge_csv.parse_stations(text) }
+
+// The key that a station has in Stations, whatever its capitals and surrounding spaces.
+pub fn name_key(name: Str) -> NameKey { names.name_key(name) }
 
 // Works out a season's payout for an area in hectares, and the days behind each payment.
 pub fn settle(terms: Policy, readings: Readings, area: Area) -> Statement {
@@ -71,6 +78,9 @@ pub type Step = scales.Step
 // What the gauges reported.
 pub type Readings = gauges.Readings
 pub type Report = gauges.Report
+pub type Stations = gauge_csv.Stations
+pub type Station = gauge_csv.Station
+pub type NameKey = names.NameKey
 pub type ReadingsError = gauge_csv.ReadingsError
 pub type Reason = gauge_csv.Reason
 pub type Column = gauge_csv.Column

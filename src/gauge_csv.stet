@@ -1,9 +1,16 @@
-// Reads a monitor's CSV file, which has the columns date, main_mm and backup_mm.
+// Reads a monitor's CSV file, which has the columns date, main_mm and backup_mm. A file for many
+// stations also has the column station.
 import csv
 import time { Date }
 import ./gauges { Readings, Report }
+import ./names { NameKey, name_key, trimmed }
 import ./sheet { Sheet }
 import ./units { Mm }
+
+// A station's rows give its readings, unless one has a fault. Its name is then as on that row.
+pub type Station = readable(Readings) | faulty(name: Text, fault: ReadingsError)
+
+pub type Stations = Map<NameKey, Station>
 
 pub data ReadingsError { line: Size, reason: Reason }
 
@@ -11,11 +18,12 @@ pub type Reason =
   | not_csv(csv.ErrorKind)
   | no_column(Column)
   | joined_rows
+  | blank_station
   | bad_date
   | bad_number(Column)
   | conflict(Date)
 
-pub type Column = date | main_mm | backup_mm
+pub type Column = date | main_mm | backup_mm | station
 
 ReadingsError is Shown {
   fn text(self) -> Text {
@@ -23,6 +31,7 @@ ReadingsError is Shown {
       :not_csv(kind) => "{kind.message()}"
       :no_column(column) => "there is no column named {column.name}"
       :joined_rows => "a quotation mark joins this row to a later one, so remove any ditto marks"
+      :blank_station => "station can't be blank"
       :bad_date => "date must be a day of the calendar, written as YYYY-MM-DD"
       :bad_number(column) => "{column.name} must be a number with at most two decimal places, or NA"
       :conflict(date) => "{date} already has different readings"
@@ -33,29 +42,53 @@ ReadingsError is Shown {
 }
 
 pub fn parse_readings(text: Str) -> Readings {
-  read_rows(text) catch csv.ParseError(e) {
+  var readings = Readings()
+  for_each_row(text, [:date, :main_mm, :backup_mm], sheet => add_row(edit readings, sheet))
+  readings
+}
+
+// A fault in a row's date or readings is its station's alone. Any other refuses the file, since it
+// may have cost any station a row.
+pub fn parse_stations(text: Str) -> Stations {
+  var stations = Stations()
+  for_each_row(text, Column.all, sheet => {
+    name = sheet.cell(Column.station.name)
+    if name.is_blank() { fail refusal(sheet, :blank_station) }
+    stations.get_or_insert(name_key(name), :readable(Readings())).add(name, sheet)
+  })
+
+  stations
+}
+
+fn Station.add(edit self, name: Str, sheet: Sheet) {
+  if edit self is :readable(readings) {
+    add_row(edit readings, sheet) catch fault { self = :faulty(name: trimmed(name), fault) }
+  }
+}
+
+fn for_each_row(text: Str, columns: [Column], read_row: fn(Sheet) fails ReadingsError) {
+  {
+    var sheet = Sheet(text)
+    if joins_rows(sheet.cells()) { fail refusal(sheet, :joined_rows) }
+    for column in columns {
+      if not sheet.has_column(column.name) { fail refusal(sheet, :no_column(column)) }
+    }
+
+    while sheet.next() {
+      if joins_rows(sheet.cells()) { fail refusal(sheet, :joined_rows) }
+      read_row(sheet)
+    }
+  } catch csv.ParseError(e) {
     fail ReadingsError { line: e.line, reason: :not_csv(e.kind) }
   }
 }
 
-fn read_rows(text: Str) -> Readings {
-  var sheet = Sheet(text)
-  if joins_rows(sheet.cells()) { fail refusal(sheet, :joined_rows) }
-  for column in Column.all {
-    if not sheet.has_column(column.name) { fail refusal(sheet, :no_column(column)) }
-  }
+fn add_row(edit readings: Readings, sheet: Sheet) {
+  date = Date.parse(sheet.cell(Column.date.name)) else fail refusal(sheet, :bad_date)
+  report = Report { main: reading(sheet, :main_mm), backup: reading(sheet, :backup_mm) }
 
-  var readings = Readings()
-  while sheet.next() {
-    if joins_rows(sheet.cells()) { fail refusal(sheet, :joined_rows) }
-    date = Date.parse(sheet.cell(Column.date.name)) else fail refusal(sheet, :bad_date)
-    report = Report { main: reading(sheet, :main_mm), backup: reading(sheet, :backup_mm) }
-
-    // Keeping either row would let the order of the file decide the payout.
-    if readings.get_or_insert(date, report) != report { fail refusal(sheet, :conflict(date)) }
-  }
-
-  readings
+  // Keeping either row would let the order of the file decide the payout.
+  if readings.get_or_insert(date, report) != report { fail refusal(sheet, :conflict(date)) }
 }
 
 // CSV takes all that's between two stray quotes for one cell, which would silently lose readings.

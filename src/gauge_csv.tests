@@ -163,3 +163,73 @@ test "nothing else takes a day from its gauge" (typed: List<Printable>) {
       or lost_words.any(lost => lost.equals_no_case_ascii(word))
   }
 }
+
+fn station_rows(text: Str) -> Stations { parse_stations("station,date,main_mm,backup_mm\n{text}") }
+
+test "each station has its own rows, however its name is spelled" {
+  expect station_rows("Gooty,2026-06-01,1,\nKadiri,2026-06-01,2,\n,,,\n GOOTY ,2026-06-02,3,")
+    == Map.of_pairs([
+      (name_key("gooty"), Station.readable(rows("2026-06-01,1,\n2026-06-02,3,"))),
+      (name_key("kadiri"), Station.readable(rows("2026-06-01,2,"))),
+    ])
+}
+
+test "a station keeps its first fault, and the others are still read" {
+  (row, reason): (Str, Reason) = each(
+    ("2026-06-31,1,1", :bad_date),
+    (",,", :bad_date),
+    ("2026-06-02,1O,1", :bad_number(:main_mm)),
+    ("2026-06-02,1,2.499", :bad_number(:backup_mm)),
+    ("2026-06-01,2,1", :conflict(june(1))),
+  )
+  stations =
+    station_rows("a,2026-06-01,1,1\n A ,{row}\nB,2026-06-01,5,5\na,x,1,1\na,2026-06-03,1,1")
+  expect stations[name_key("A")] == :faulty(name: "A", fault: ReadingsError { line: 3, reason })
+  expect stations[name_key("B")] == :readable(rows("2026-06-01,5,5"))
+}
+
+test "any other fault refuses the file, even at a station that is already faulty" {
+  (row, reason): (Str, Reason) = each(
+    (" ,2026-06-01,1,1", :blank_station),
+    (",x,1O,1", :blank_station),
+    ("A,2026-06-01,1", :not_csv(:wrong_cell_count)),
+    ("\",2026-06-01,1,1\n\",2026-06-02,1,1", :joined_rows),
+  )
+  _ = station_rows("A,x,1,1\n{row}") catch e {
+    expect e == ReadingsError { line: 3, reason }
+    return
+  }
+
+  panic("the file was accepted")
+}
+
+test "only a file for many stations needs the column station" {
+  expect parse_stations("date,main_mm,backup_mm\n") fails ReadingsError {
+    line: 1,
+    reason: :no_column(:station),
+  }
+
+  expect parse_readings("station,date,main_mm,backup_mm\n,2026-06-01,1,") == rows("2026-06-01,1,")
+}
+
+type Few = Int where 1 <= it <= 3
+data StationRow { station: Few, day: Few, reading: Few }
+
+test "a station is read just as a file of its own rows would be" (written: List<StationRow>) {
+  line_of = written.map(row => "{june(row.day)},{["0", "NA", "1O"][row.reading - 1]},7")
+  var text = ""
+  for at, row in written { text += "{row.station},{line_of[at]}\n" }
+
+  stations = station_rows(text)
+  expect stations.size == Set.of(written.map(row => row.station)).size
+  for station in written.map(row => row.station) {
+    // The other stations' rows are left blank, which keeps the line numbers.
+    var own = ""
+    for at, row in written {
+      own += if row.station == station { "{line_of[at]}\n" } else { "\n" }
+    }
+
+    alone = Station.readable(rows(own)) catch fault { Station.faulty(name: "{station}", fault) }
+    expect stations[name_key("{station}")] == alone
+  }
+}
