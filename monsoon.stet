@@ -11,6 +11,7 @@ import ./src/gauges
 import ./src/names
 import ./src/phases
 import ./src/policy
+import ./src/roll
 import ./src/scales
 import ./src/season
 import ./src/shortfall
@@ -29,6 +30,9 @@ pub fn parse_stations(text: Str) -> Stations fails ReadingsError { gauge_csv.par
 
 // The key that a station has in Stations, whatever its capitals and surrounding spaces.
 pub fn name_key(name: Str) -> NameKey { names.name_key(name) }
+
+// Reads CSV with the columns farm, station, area_ha and paid.
+pub fn parse_roll(text: Str) -> Roll fails RollError { roll.parse_roll(text) }
 
 // Works out a season's payout for an area in hectares, and the days behind each payment.
 pub fn settle(terms: Policy, readings: Readings, area: Area) -> Statement {
@@ -94,6 +98,14 @@ pub type Event = events.Event
 pub type Period = gauges.Period
 pub type Day = gauges.Day
 pub type Rain = gauges.Rain
+
+// A roll of farms.
+pub type Roll = roll.Roll
+pub type Farm = roll.Farm
+pub type Name = names.Name
+pub type RollError = roll.RollError
+pub type RollReason = roll.RollReason
+pub type RollColumn = roll.RollColumn
 
 // Units.
 pub type Mm = units.Mm

@@ -1,0 +1,101 @@
+// The insured farms, and the CSV file that lists them.
+import csv
+import ./names { Name, NameKey, name_key, trimmed }
+import ./sheet { Sheet }
+import ./units { Amount, Area, Hectares, Rupees }
+
+// `paid` is what the farm has already had this season.
+pub data Farm { name: Name, station: Name, area_ha: Area, paid: Amount = 0 }
+
+// A farm that was listed twice would be paid twice.
+pub type Roll = List<Farm> where has_no_repeat(it), "must list each farm once"
+
+fn has_no_repeat(farms: [Farm]) -> Bool {
+  Set.of(farms.map(farm => name_key(farm.name))).size == farms.size
+}
+
+pub data RollError { line: Size, reason: RollReason }
+
+pub type RollReason =
+  | not_csv(csv.ErrorKind)
+  | no_column(RollColumn)
+  | joined_rows
+  | blank_name(RollColumn)
+  | repeated_farm(first_line: Size)
+  | bad_area
+  | bad_paid
+
+pub type RollColumn = farm | station | area_ha | paid
+
+RollError is Shown {
+  fn text(self) -> Text {
+    why: Text = match @reason {
+      :not_csv(kind) => "{kind.message()}"
+      :no_column(column) => "there is no column named {column.name}"
+      :joined_rows => "a quotation mark joins this row to a later one, so remove any ditto marks"
+      :blank_name(column) => "{column.name} can't be blank"
+      :repeated_farm(first_line) => "this farm is already on line {first_line}"
+      :bad_area => "area_ha must be above 0 and at most 100000000, with at most four decimal places"
+      :bad_paid => "paid must be blank, or a number from 0 up with at most two decimal places"
+    }
+
+    "line {@line}: {why}"
+  }
+}
+
+pub fn parse_roll(text: Str) -> Roll {
+  read_farms(text) catch csv.ParseError(e) {
+    fail RollError { line: e.line, reason: :not_csv(e.kind) }
+  }
+}
+
+fn read_farms(text: Str) -> Roll {
+  var sheet = Sheet(text)
+  if joins_rows(sheet.cells()) { fail refusal(sheet, :joined_rows) }
+  for column in RollColumn.all {
+    if not sheet.has_column(column.name) { fail refusal(sheet, :no_column(column)) }
+  }
+
+  var farms = List<Farm>(), lines = Map<NameKey, Size>()
+  while sheet.next() {
+    if joins_rows(sheet.cells()) { fail refusal(sheet, :joined_rows) }
+    farm = Farm {
+      name: name_in(sheet, :farm),
+      station: name_in(sheet, :station),
+      area_ha: area_in(sheet.cell(RollColumn.area_ha.name)) else fail refusal(sheet, :bad_area),
+      paid: paid_in(sheet.cell(RollColumn.paid.name)) else fail refusal(sheet, :bad_paid),
+    }
+
+    first_line = lines.get_or_insert(name_key(farm.name), sheet.line())
+    if first_line != sheet.line() { fail refusal(sheet, :repeated_farm(first_line)) }
+    farms.push(farm)
+  }
+
+  farms
+}
+
+// CSV takes all that's between two stray quotes for one cell, which would silently lose a farm.
+// Unlike an address of several lines, such a cell has the rest of one row and the start of another.
+fn joins_rows(cells: [Text]) -> Bool {
+  for at, cell in cells {
+    last_line = cell.cut_last('\n').1 else continue
+    first_line = cell.cut('\n').0
+    if first_line.count(",") == cells.size - 1 - at and last_line.count(",") == at { return true }
+  }
+
+  false
+}
+
+fn name_in(sheet: Sheet, column: RollColumn) -> Name {
+  Name.of(trimmed(sheet.cell(column.name))) else fail refusal(sheet, :blank_name(column))
+}
+
+fn area_in(cell: Str) -> Area? { Area.of(try Hectares.read(cell)) }
+
+fn paid_in(cell: Str) -> Amount? {
+  if cell.is_blank() { 0 } else { Amount.of(try Rupees.read(cell)) }
+}
+
+fn refusal(sheet: Sheet, take reason: RollReason) -> RollError {
+  RollError { line: sheet.line(), reason }
+}

@@ -1,0 +1,92 @@
+fn rows(text: Str) -> Roll { parse_roll("farm,station,area_ha,paid\n{text}") }
+
+fn complaint(text: Str) -> Text {
+  _ = parse_roll(text) catch e { return "{e}" }
+  "accepted"
+}
+
+test "columns may come in any order, with spaces, other columns and blank rows" {
+  expect parse_roll(
+    "\u{feff}Paid, Station ,village,farm,area_ha\r\n,Kadiri,x,F2,1.50\r\n,,,\r\n 7.5 , gooty ,, F1 ,2"
+  )
+    == [
+      Farm { name: "F2", station: "Kadiri", area_ha: 1.5, paid: 0 },
+      Farm { name: "F1", station: "gooty", area_ha: 2, paid: 7.5 },
+    ]
+}
+
+test "a roll may have no farms" { expect rows(each("", ",,,\n")).is_empty() }
+
+test "each of the four columns is needed" {
+  column = each(RollColumn.all)
+  expect complaint("farm,station,area_ha,paid\n".replace(column.name, "other"))
+    == "line 1: there is no column named {column.name}"
+}
+
+test "an area is refused just where --area would refuse it" {
+  expect rows("F1,A,0.0001,\nF2,A,100000000,").map(farm => farm.area_ha) == [0.0001, 100_000_000]
+  area = each("", "0", "-1", "0.00001", "100000000.0001", "1 ha")
+  expect rows("F1,A,{area},") fails RollError { line: 2, reason: :bad_area }
+}
+
+test "paid is an exact amount that isn't negative" {
+  expect rows("F1,A,1,0\nF2,A,1,1.500").map(farm => farm.paid) == [0, 1.5]
+  paid = each("-1", "-0.01", "1.005", "NA", "-", "Rs 5", `"6,281.25"`, "99999999999999999999")
+  expect rows("F1,A,1,{paid}") fails RollError { line: 2, reason: :bad_paid }
+}
+
+test "a refusal says where the fault is, and what to mend" {
+  (row, why) = each(
+    (" ,A,1,", "farm can't be blank"),
+    ("F2,\u{a0},1,", "station can't be blank"),
+    (" f1 ,B,2,", "this farm is already on line 2"),
+    ("F2,A,0,", "area_ha must be above 0 and at most 100000000, with at most four decimal places"),
+    ("F2,A,1,-1", "paid must be blank, or a number from 0 up with at most two decimal places"),
+    ("F2,A,1", "a row has a different number of cells than the header"),
+    ("F2,A,1,6,281.25", "a row has a different number of cells than the header"),
+    (
+      "F2,\",1,\nF3,\",1,",
+      "a quotation mark joins this row to a later one, so remove any ditto marks",
+    ),
+  )
+  expect complaint("farm,station,area_ha,paid\nF1,A,1,\n,,,\n{row}") == "line 4: {why}"
+}
+
+test "a roll that's built in code can't repeat a farm either" {
+  farm = Farm { name: "F1", station: "A", area_ha: 1 }
+  expect Roll.of([farm, Farm { ..farm, name: "F2" }]) is not none
+  expect Roll.of([farm, Farm { ..farm, name: " f1" }]) is none
+}
+
+// What a clerk may write in a column of their own, and whether it's a whole cell of CSV.
+table Remark | written: Str                            | is_whole: Bool {
+  blank      | ""                                      | true
+  address    | "\"12, Main Road,\nKadiri, Anantapur\"" | true
+  escaped    | "\"\"\"\""                              | true
+  ditto      | "\""                                    | false
+  opening    | "\"well"                                | false
+  closing    | "8\""                                   | false
+}
+
+type Position = Int where 0 <= it <= 4
+
+fn with_remark(take cells: List<Text>, at: Position, remark: Remark) -> Text {
+  cells.insert(at, remark.written)
+  cells.join(",")
+}
+
+test "a roll that's accepted has every farm" (at: Position, remarks: [Remark; 4]) {
+  var lines: List<Text> = [with_remark(["farm", "station", "area_ha", "paid"], at, remarks[0])]
+  var written = List<Farm>()
+  for number in 1..remarks.size {
+    lines.push(with_remark(["F{number}", "A", "{number}", "5"], at, remarks[number]))
+    written.push(Farm { name: "F{number}", station: "A", area_ha: Hectares(number), paid: 5 })
+  }
+
+  farms = parse_roll(lines.join(each("\n", "\r\n"))) catch _ {
+    expect remarks.any(remark => not remark.is_whole)
+    return
+  }
+
+  expect farms == written
+}
