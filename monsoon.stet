@@ -11,6 +11,7 @@ import ./src/gauges
 import ./src/names
 import ./src/phases
 import ./src/policy
+import ./src/register
 import ./src/roll
 import ./src/scales
 import ./src/season
@@ -65,6 +66,14 @@ pub fn describe(statement: Statement) -> Text {
   statement_text.describe(statement)
 }
 
+// Settles each farm from its own station's readings, and works out what it's to be paid now.
+pub fn settle_roll(terms: Policy, stations: Stations, farms: Roll) -> Register {
+  // Callers get all that's proved in src/register.stet.
+  claim result == register.settle_roll(terms, stations, farms)
+
+  register.settle_roll(terms, stations, farms)
+}
+
 // A policy's terms.
 pub type Policy = policy.Policy
 pub type Phases = policy.Phases
@@ -106,6 +115,12 @@ pub type Name = names.Name
 pub type RollError = roll.RollError
 pub type RollReason = roll.RollReason
 pub type RollColumn = roll.RollColumn
+
+// A register.
+pub type Register = register.Register
+pub type Entry = register.Entry
+pub type Status = register.Status
+pub type Hold = register.Hold
 
 // Units.
 pub type Mm = units.Mm

@@ -240,7 +240,7 @@ spec fn exact_paise(paise_per_ha: Int, area: Area) -> Int {
   (paise_per_ha * area.units + 5000) / 10_000
 }
 
-fn for_area(rate: Rate, area: Area) -> Amount {
+pub fn for_area(rate: Rate, area: Area) -> Amount {
   claim result.units == exact_paise(rate.units, area)
 
   rate.mul(area, :half_up) else panic("the units' limits keep this small")
