@@ -12,6 +12,7 @@ import ./src/names
 import ./src/phases
 import ./src/policy
 import ./src/register
+import ./src/register_text
 import ./src/roll
 import ./src/scales
 import ./src/season
@@ -73,6 +74,15 @@ pub fn settle_roll(terms: Policy, stations: Stations, farms: Roll) -> Register {
 
   register.settle_roll(terms, stations, farms)
 }
+
+// Writes a register as CSV, which `parse_roll` can read as the next roll.
+pub fn register_csv(settled: Register) -> Text { register_text.register_csv(settled) }
+
+// Writes a register's rows and their total as JSON.
+pub fn register_json(settled: Register) -> Text { register_text.register_json(settled) }
+
+// Writes a line such as "3 farms, Rs 24,281.25 to pay now".
+pub fn describe_total(settled: Register) -> Text { register_text.describe_total(settled) }
 
 // A policy's terms.
 pub type Policy = policy.Policy

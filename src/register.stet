@@ -1,4 +1,5 @@
 // Settles a roll of farms, and works out what each is to be paid now.
+import json { Json }
 import ./gauge_csv { ReadingsError, Stations }
 import ./names { Name, NameKey, name_key }
 import ./policy { Policy }
@@ -26,6 +27,8 @@ pub data Entry {
   paid: Amount,
   overpaid: Amount,
 }
+
+Entry is Json { writes_null = true }
 
 // A station whose farms can't be settled. It has no `fault` if it has no rows.
 pub data Hold { station: Text, fault: ReadingsError? }
