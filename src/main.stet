@@ -1,25 +1,31 @@
 // monsoon POLICY READINGS --area HECTARES [--json]
+// monsoon POLICY READINGS --roll ROLL [--json]
 import cli
 import io
 import json
 import system
-import ../monsoon { Area, describe, parse_policy, parse_readings, settle }
+import ../monsoon {
+  Area, Policy, Register, Statement, describe, parse_policy, parse_readings, settle,
+}
 
-// Works out a rainfall insurance payout, and prints its statement.
+// Works out a rainfall insurance payout, and prints its statement, or a register for a roll.
 data Options {
-  policy: cli.File,    // the policy's terms and tables, in JSON
-  readings: cli.File,  // a CSV file with the columns date, main_mm and backup_mm
-  area: Area,          // the insured area
-  json: Bool,          // print the statement as JSON, with each day's reading
+  policy: cli.File,  // the policy's terms and tables, in JSON
+  // a CSV file with the columns date, main_mm and backup_mm, and for a roll, station
+  readings: cli.File,
+  area: Area?,      // the insured area of one farm
+  roll: cli.File?,  // a CSV file of farms, with the columns farm, station, area_ha and paid
+  json: Bool,       // print JSON, in which a statement has each day's reading
 }
 
 Options is cli.Cli {
-  policy as "POLICY", readings as "READINGS", area as "--area HECTARES"
+  policy as "POLICY", readings as "READINGS", area as "--area HECTARES", roll as "--roll ROLL"
 }
 
 const invalid_input: u8 = 1
 const unreadable_input: u8 = 2
 const lost_output: u8 = 3
+const held_station: u8 = 4
 
 fn report(exit_code: u8, message: Str) -> u8 {
   io.report(exit_code, "monsoon: {system.unquoted_line(message)}")
@@ -27,6 +33,10 @@ fn report(exit_code: u8, message: Str) -> u8 {
 
 fn main() -> u8 {
   options = cli.read<Options>("monsoon") catch e { return cli.report(e) }
+  if (options.area is none) == (options.roll is none) {
+    return cli.report(cli.invalid("monsoon", "either --area or --roll is needed, but not both"))
+  }
+
   policy_json = io.read_text(options.policy.path()) catch e {
     return report(unreadable_input, "{e}")
   }
@@ -36,13 +46,47 @@ fn main() -> u8 {
   }
 
   terms = parse_policy(policy_json) catch e { return report(invalid_input, "policy: {e}") }
-  readings = parse_readings(readings_csv) catch e { return report(invalid_input, "readings: {e}") }
+  if options.roll is some(file) { return run_roll(options, terms, readings_csv, file) }
 
-  statement = settle(terms, readings, options.area)
-  output = if options.json { "{json.encode(statement)}\n" } else { describe(statement) }
+  readings = parse_readings(readings_csv) catch e { return report(invalid_input, "readings: {e}") }
+  area = options.area else panic("a run without a roll has an area")
+  print_statement(settle(terms, readings, area), options.json)
+}
+
+fn run_roll(options: Options, terms: Policy, readings_csv: Str, roll_file: cli.File) -> u8 {
+  roll_csv = io.read_text(roll_file.path()) catch e { return report(unreadable_input, "{e}") }
+  farms = monsoon.parse_roll(roll_csv) catch e {
+    return report(invalid_input, "roll: {e} (in {roll_file.text()})")
+  }
+
+  stations = monsoon.parse_stations(readings_csv) catch e {
+    return report(invalid_input, "readings: {e} (in {options.readings.text()})")
+  }
+
+  print_register(monsoon.settle_roll(terms, stations, farms), options.json)
+}
+
+fn print_statement(statement: Statement, as_json: Bool) -> u8 {
+  output = if as_json { "{json.encode(statement)}\n" } else { describe(statement) }
   io.write_stdout(output) catch e {
     return report(lost_output, "the statement is incomplete: {e}")
   }
 
   0
+}
+
+fn print_register(settled: Register, as_json: Bool) -> u8 {
+  output = if as_json {
+    "{monsoon.register_json(settled)}\n"
+  } else {
+    monsoon.register_csv(settled)
+  }
+
+  io.write_stdout(output) catch e {
+    return report(lost_output, "the register is incomplete: {e}")
+  }
+
+  for hold in settled.held { _ = report(held_station, "{hold}") }
+  io.print_error(monsoon.describe_total(settled))
+  if settled.held.is_empty() { 0 } else { held_station }
 }

@@ -1,0 +1,194 @@
+// These tests run the real main on a roll, on a simulated machine.
+import random
+import server/scenarios { CommandResult, run_command, start_command, write_file }
+import ./main
+
+const groundnut: Str = embed "../examples/groundnut.json"
+const gauge_rows: Str = embed "../examples/readings.csv"
+
+const three_farms =
+  "farm,station,area_ha,paid\nF1,Kadiri,1.5,\nF2, gooty ,1.50,6281.25\nF3,Gooty,0.4047,7000\n"
+
+// Both stations have the example's rows, but Gooty has a reading for its missing day.
+fn station_rows() -> List<Text> {
+  rows = gauge_rows.lines()
+  rows[1..].map(row => "Kadiri,{row}")
+    + rows[1..].map(row => "Gooty,{row.replace("07-30,-999,", "07-30,0,")}")
+}
+
+fn rain_file(rows: [Text]) -> Text { "station,date,main_mm,backup_mm\n{rows.join("\n")}\n" }
+
+fn rain() -> Text { rain_file(station_rows()) }
+
+fn rain_without(is_lost: fn(Str) -> Bool) -> Text {
+  rain_file(station_rows().filter(row => not is_lost(row)))
+}
+
+fn misread_rain() -> Text {
+  rain().replace("Gooty,2026-07-01,0,", "Gooty,2026-07-01,1O,")
+}
+
+fn with_tool(scene: fn()) {
+  scenarios.run(main.main, autostart: false, files: [("policy", groundnut)], scene)
+}
+
+fn run_roll(roll: Str, readings: Str, options: Str = "") -> CommandResult {
+  write_file("farms.csv", roll)
+  write_file("rain.csv", readings)
+  run_command("policy rain.csv --roll farms.csv {options}")
+}
+
+const header = "farm,station,area_ha,status,payout,assured,paid_before,pay_now,paid,overpaid\n"
+const f1 = "F1,Kadiri,1.5,provisional,24281.25,6281.25,0.00,6281.25,6281.25,0.00\n"
+const f2 = "F2,gooty,1.5,final,24281.25,24281.25,6281.25,18000.00,24281.25,0.00\n"
+const f3 = "F3,Gooty,0.4047,final,6551.08,6551.08,7000.00,0.00,7000.00,448.92\n"
+
+const first_run = CommandResult {
+  stdout: header + f1 + f2 + f3,
+  stderr: "3 farms, Rs 24,281.25 to pay now\n",
+}
+
+test "a roll gives a register and a total, in whatever order the readings are" with scenarios {
+  with_tool(() => {
+    expect run_roll(three_farms, rain()) == first_run
+
+    var rows = station_rows(), rng = random.new(1)
+    rng.shuffle(edit rows)
+    expect run_roll(three_farms, rain_file(rows)) == first_run
+  })
+}
+
+test "with --json, the rows are under farms and the total is under pay_now" with scenarios {
+  with_tool(() => {
+    outcome = run_roll(three_farms, rain(), "--json")
+    expect outcome.exit_code == 0 and outcome.stderr == first_run.stderr
+    expect outcome.stdout.starts_with(`{"farms":[{"farm":"F1","station":"Kadiri",`)
+    expect outcome.stdout.ends_with(`"overpaid":448.92}],"pay_now":24281.25}` + "\n")
+  })
+}
+
+test "a register serves as the next roll, and pays only what a new reading adds" with scenarios {
+  with_tool(() => {
+    expect run_roll(first_run.stdout, rain()).stderr == "3 farms, Rs 0.00 to pay now\n"
+
+    outcome = run_roll(first_run.stdout, rain().replace("07-30,-999,", "07-30,100,"))
+    expect outcome.stderr == "3 farms, Rs 10,500.00 to pay now\n"
+    expect outcome.stdout.lines()[1]
+      == "F1,Kadiri,1.5,final,16781.25,16781.25,6281.25,10500.00,16781.25,0.00"
+  })
+}
+
+test "a gap in a phase holds back that phase, and one before sowing holds back all" with scenarios {
+  with_tool(() => {
+    cut_short = rain_without(row => row.starts_with("Gooty") and row >= "Gooty,2026-08-05")
+    expect run_roll(three_farms, cut_short).stdout
+      == header
+        + f1
+        + "F2,gooty,1.5,provisional,18000.00,18000.00,6281.25,11718.75,18000.00,0.00\n"
+        + "F3,Gooty,0.4047,provisional,4856.40,4856.40,7000.00,0.00,7000.00,0.00\n"
+
+    late_start = rain_without(row => row.starts_with("Gooty,2026-06-10"))
+    expect run_roll(three_farms, late_start).stdout.lines()[2]
+      == "F2,gooty,1.5,provisional,24281.25,0.00,6281.25,0.00,6281.25,0.00"
+  })
+}
+
+test "the season's cap applies to the assured amount too" with scenarios {
+  (cap, amounts) = each(("10000", "15000.00,6281.25"), ("4000", "6000.00,6000.00"))
+  with_tool(() => {
+    write_file("policy", groundnut.replace("25000", cap))
+    expect run_roll(three_farms, rain()).stdout.contains("\nF1,Kadiri,1.5,provisional,{amounts},")
+  })
+}
+
+test "a station's mistake holds its own farms, and no others" with scenarios {
+  (readings, why): (Text, Str) = each(
+    (
+      misread_rain(),
+      "Gooty is held: readings: line 94: main_mm must be a number with at most two decimal places, or NA",
+    ),
+    (
+      rain() + "Gooty,2026-07-01,9,9\n",
+      "Gooty is held: readings: line 144: 2026-07-01 already has different readings",
+    ),
+    (
+      rain_without(row => row.starts_with("Gooty")),
+      "gooty is held: readings: there are no rows for it",
+    ),
+  )
+  with_tool(() => {
+    expect run_roll(three_farms, readings) == CommandResult {
+      exit_code: 4,
+      stdout: header
+        + f1
+        + "F2,gooty,1.5,held,,0.00,6281.25,0.00,6281.25,0.00\n"
+        + "F3,Gooty,0.4047,held,,0.00,7000.00,0.00,7000.00,0.00\n",
+      stderr: "monsoon: station {why}\n3 farms, Rs 6,281.25 to pay now\n",
+    }
+
+    expect run_roll(three_farms.cut_text("F2").0, readings)
+      == CommandResult { stdout: header + f1, stderr: "1 farm, Rs 6,281.25 to pay now\n" }
+  })
+}
+
+fn expect_refused(outcome: CommandResult, start: Str, file: Str) {
+  expect outcome.exit_code == 1 and outcome.stdout == ""
+  expect outcome.stderr.starts_with("monsoon: {start}")
+    and outcome.stderr.ends_with("(in {file})\n")
+}
+
+test "a fault in the roll refuses the run" with scenarios {
+  (roll, start): (Text, Str) = each(
+    (three_farms + "f1,Gooty,1,\n", "roll: line 5: this farm"),
+    (three_farms.replace("0.4047", "0"), "roll: line 4: area_ha"),
+    (three_farms.replace("7000", "-1"), "roll: line 4: paid"),
+    (three_farms.replace("7000", "1.005"), "roll: line 4: paid"),
+    ("farm,station,area_ha\nF1,Kadiri,1.5\n", "roll: line 1: there is no column named paid"),
+  )
+  with_tool(() => expect_refused(run_roll(roll, rain()), start, "farms.csv"))
+}
+
+test "a fault in the readings that is no station's own refuses the run" with scenarios {
+  (readings, start): (Text, Str) = each(
+    (rain() + ",2026-08-20,0,0\n", "readings: line 144: station can't be blank"),
+    (gauge_rows, "readings: line 1: there is no column named station"),
+  )
+  with_tool(() => expect_refused(run_roll(three_farms, readings), start, "rain.csv"))
+}
+
+test "a run takes either a roll that can be read, or an area" with scenarios {
+  with_tool(() => {
+    refusal = CommandResult {
+      exit_code: 2,
+      stderr: "monsoon: either --area or --roll is needed, but not both (see --help)\n",
+    }
+
+    expect run_roll(three_farms, rain(), "--area 1.5") == refusal
+    expect run_command("policy rain.csv") == refusal
+    expect run_command("policy rain.csv --roll x")
+      == CommandResult { exit_code: 2, stderr: "monsoon: \"x\": no such file or folder\n" }
+  })
+}
+
+test "blank rows, a name with a comma and an empty roll are all settled" with scenarios {
+  with_tool(() => {
+    expect run_roll(three_farms + ",,,\n", rain() + ",,,\n") == first_run
+
+    register = run_roll(three_farms.replace("F1", `"Rao, K."`), rain()).stdout
+    expect register == first_run.stdout.replace("F1", `"Rao, K."`)
+    expect run_roll(register, rain()).stdout.lines()[1]
+      == `"Rao, K.",Kadiri,1.5,provisional,24281.25,6281.25,6281.25,0.00,6281.25,0.00`
+
+    expect run_roll("farm,station,area_ha,paid\n", rain())
+      == CommandResult { stdout: header, stderr: "0 farms, Rs 0.00 to pay now\n" }
+  })
+}
+
+test "a register that can't be written exits with 3, even if a station is held" with scenarios {
+  with_tool(() => {
+    expect run_roll(three_farms, misread_rain()).exit_code == 4
+    process = start_command("policy rain.csv --roll farms.csv")
+    process.close_output()
+    expect process.wait_for_exit(1m) == 3
+  })
+}
