@@ -75,6 +75,12 @@ pub fn settle_roll(terms: Policy, stations: Stations, farms: Roll) -> Register {
   register.settle_roll(terms, stations, farms)
 }
 
+// The statement behind one farm's row, which is what `settle` gives for its station and area.
+pub fn farm_statement(terms: Policy, stations: Stations, farms: Roll, name: Str) -> Statement
+    fails NoStatement {
+  register.farm_statement(terms, stations, farms, name)
+}
+
 // Writes a register as CSV, which `parse_roll` can read as the next roll.
 pub fn register_csv(settled: Register) -> Text { register_text.register_csv(settled) }
 
@@ -131,6 +137,7 @@ pub type Register = register.Register
 pub type Entry = register.Entry
 pub type Status = register.Status
 pub type Hold = register.Hold
+pub type NoStatement = register.NoStatement
 
 // Units.
 pub type Mm = units.Mm

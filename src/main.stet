@@ -1,5 +1,5 @@
 // monsoon POLICY READINGS --area HECTARES [--json]
-// monsoon POLICY READINGS --roll ROLL [--json]
+// monsoon POLICY READINGS --roll ROLL [--farm NAME] [--json]
 import cli
 import io
 import json
@@ -15,11 +15,16 @@ data Options {
   readings: cli.File,
   area: Area?,      // the insured area of one farm
   roll: cli.File?,  // a CSV file of farms, with the columns farm, station, area_ha and paid
+  farm: Text?,      // with a roll, print this farm's statement instead of the register
   json: Bool,       // print JSON, in which a statement has each day's reading
 }
 
 Options is cli.Cli {
-  policy as "POLICY", readings as "READINGS", area as "--area HECTARES", roll as "--roll ROLL"
+  policy as "POLICY",
+  readings as "READINGS",
+  area as "--area HECTARES",
+  roll as "--roll ROLL",
+  farm as "--farm NAME"
 }
 
 const invalid_input: u8 = 1
@@ -35,6 +40,10 @@ fn main() -> u8 {
   options = cli.read<Options>("monsoon") catch e { return cli.report(e) }
   if (options.area is none) == (options.roll is none) {
     return cli.report(cli.invalid("monsoon", "either --area or --roll is needed, but not both"))
+  }
+
+  if options.farm is not none and options.roll is none {
+    return cli.report(cli.invalid("monsoon", "--farm needs --roll"))
   }
 
   policy_json = io.read_text(options.policy.path()) catch e {
@@ -61,6 +70,14 @@ fn run_roll(options: Options, terms: Policy, readings_csv: Str, roll_file: cli.F
 
   stations = monsoon.parse_stations(readings_csv) catch e {
     return report(invalid_input, "readings: {e} (in {options.readings.text()})")
+  }
+
+  if options.farm is some(name) {
+    statement = monsoon.farm_statement(terms, stations, farms, name) catch e {
+      return report(invalid_input, "farm {name}: {e}")
+    }
+
+    return print_statement(statement, options.json)
   }
 
   print_register(monsoon.settle_roll(terms, stations, farms), options.json)

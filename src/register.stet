@@ -62,6 +62,26 @@ pub fn settle_roll(terms: Policy, stations: Stations, farms: Roll) -> Register {
   Register { farms: entries, held }
 }
 
+pub type NoStatement = unknown_farm | held(Hold)
+
+NoStatement is Shown {
+  fn text(self) -> Text {
+    match self {
+      :unknown_farm => "it isn't on the roll"
+      :held(hold) => "{hold}"
+    }
+  }
+}
+
+// The statement behind one farm's row.
+pub fn farm_statement(terms: Policy, stations: Stations, farms: Roll, name: Str) -> Statement {
+  key = name_key(name)
+  farm =
+    farms.first_where(listed => name_key(listed.name) == key) else fail NoStatement.unknown_farm
+  statement_at(terms, stations, name_key(farm.station), farm.area_ha)
+    else fail NoStatement.held(hold_on(stations, farm))
+}
+
 // It's none if the station is held.
 fn statement_at(terms: Policy, stations: Stations, key: NameKey, area: Area) -> Statement? {
   :readable(readings) = try stations.get(key) else return none

@@ -85,6 +85,14 @@ test "each farm is settled as it would be alone" (seed: u32, places: List<Place>
   settled = settle_roll(sample.terms, stations, farms)
   expect settled == Register { farms: expected, held: holds }
   expect settled.paise_to_pay() == expected.sum(entry => entry.pay_now.units)
+  for entry in settled.farms {
+    statement = farm_statement(sample.terms, stations, farms, entry.farm) catch e {
+      expect entry.status is :held and e is :held(_)
+      continue
+    }
+
+    expect entry.payout == statement.payout and entry.assured == statement.assured()
+  }
 }
 
 test "as missing readings arrive, a farm is paid just its final payout" (seed: u32) {

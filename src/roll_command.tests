@@ -5,6 +5,7 @@ import ./main
 
 const groundnut: Str = embed "../examples/groundnut.json"
 const gauge_rows: Str = embed "../examples/readings.csv"
+const example_statement: Str = embed "../examples/statement.txt"
 
 const three_farms =
   "farm,station,area_ha,paid\nF1,Kadiri,1.5,\nF2, gooty ,1.50,6281.25\nF3,Gooty,0.4047,7000\n"
@@ -190,5 +191,38 @@ test "a register that can't be written exits with 3, even if a station is held" 
     process = start_command("policy rain.csv --roll farms.csv")
     process.close_output()
     expect process.wait_for_exit(1m) == 3
+  })
+}
+
+test "--farm prints a farm's statement, just as --area would" with scenarios {
+  with_tool(() => {
+    expect run_roll(three_farms, rain(), "--farm f1") == CommandResult { stdout: example_statement }
+
+    format = each("", "--json")
+    write_file("gooty.csv", rain_without(row => row.starts_with("Kadiri")))
+    expect run_roll(three_farms, rain(), "--farm ' F3 ' {format}")
+      == run_command("policy gooty.csv --area 0.4047 {format}")
+  })
+}
+
+test "an unknown or held farm has no statement, but its neighbour has" with scenarios {
+  with_tool(() => {
+    expect run_roll(three_farms, rain(), "--farm F9")
+      == CommandResult { exit_code: 1, stderr: "monsoon: farm F9: it isn't on the roll\n" }
+
+    held = run_roll(three_farms, misread_rain(), "--farm F2")
+    expect held.exit_code == 1 and held.stdout == ""
+    expect held.stderr.starts_with("monsoon: farm F2: station Gooty is held: readings: line 94: ")
+    expect run_roll(three_farms, misread_rain(), "--farm F1")
+      == CommandResult { stdout: example_statement }
+  })
+}
+
+test "--farm without a roll is a bad option" with scenarios {
+  with_tool(() => {
+    write_file("rain.csv", gauge_rows)
+    expect run_command("policy rain.csv --area 1.5 --farm F1")
+      == CommandResult { exit_code: 2, stderr: "monsoon: --farm needs --roll (see --help)\n" }
+    expect run_command("policy rain.csv --farm F1").exit_code == 2
   })
 }
