@@ -73,6 +73,15 @@ test "a refusal says where the fault is, and what to mend" {
     == "line 2: a row has a different number of cells than the header"
 }
 
+test "an extra cell is reported at its own line, even if it opens a quote" {
+  expect rows(",,,,\n2026-06-01,1,1,\"\n2026-06-02,1,1\n\"x") fails ReadingsError {
+    line: 3,
+    reason: :not_csv(:wrong_cell_count),
+  }
+
+  expect rows("2026-06-01,1,\"1") fails ReadingsError { line: 2, reason: :not_csv(:unclosed_quote) }
+}
+
 test "a column can't be given twice, since either might be the gauge's" {
   expect complaint("date,main_mm,backup_mm,Main_mm\n2026-06-01,0,0,50")
     == "line 1: two columns have the same name"

@@ -3,38 +3,54 @@ import csv
 
 // csv.named_reader isn't used, since it stops at a blank row that is shorter or longer than the
 // header.
-pub type Sheet { reader: csv.Reader, names: List<Text> }
+pub type Sheet { text: Str, reader: csv.Reader, rows_read: Int = 0, names: List<Text> = [] }
 
 // Reads the header, which is the current row until `next` is called.
 pub fn Sheet.new(text: Str) -> Sheet {
-  var reader = csv.reader(text, ',')
-  if not next_filled(edit reader) { return Sheet { reader: csv.reader("", ','), names: [] } }
+  var sheet = Sheet { text, reader: csv.reader(text, ',') }
+  if not sheet.next_filled() { return Sheet { text: "", reader: csv.reader("", ',') } }
 
-  names = reader.row.map(name => name.trim().lower_ascii())
-  filled = names.filter(name => not name.is_empty())
+  sheet.names = sheet.cells().map(name => name.trim().lower_ascii())
+  filled = sheet.names.filter(name => not name.is_empty())
   if Set.of(filled).size < filled.size {
-    fail csv.ParseError { line: reader.line, kind: :duplicate_column }
+    fail csv.ParseError { line: sheet.line(), kind: :duplicate_column }
   }
 
-  Sheet { reader, names }
+  sheet
 }
 
 // Moves to the next row that isn't blank, or returns false if there is none.
 pub fn Sheet.next(edit self) -> Bool {
-  if not next_filled(edit @reader) { return false }
-  if @reader.row.size != @names.size {
-    fail csv.ParseError { line: @reader.line, kind: :wrong_cell_count }
+  has_row = @next_filled() catch e { fail @extra_cell_fault() else e }
+  if has_row and @cells().size != @names.size {
+    fail csv.ParseError { line: @line(), kind: :wrong_cell_count }
   }
 
-  true
+  has_row
 }
 
-fn next_filled(edit reader: csv.Reader) -> Bool {
-  while reader.next() {
-    if not reader.row.all(cell => cell.is_blank()) { return true }
+fn Sheet.next_filled(edit self) -> Bool {
+  while @reader.next() {
+    @rows_read += 1
+    if not @cells().all(cell => cell.is_blank()) { return true }
   }
 
   false
+}
+
+// A stray quote in an extra cell may only be noticed many lines later. This reads the row that
+// failed again, to see whether it had too many cells by then.
+fn Sheet.extra_cell_fault(self) -> csv.ParseError? {
+  var again = csv.reader(@text, ',')
+  {
+    for _ in 0..@rows_read { _ = again.next() }
+    again.max_cells = @names.size
+    _ = again.next()
+  } catch e {
+    if e.kind is :too_many_cells { return csv.ParseError { ..e, kind: :wrong_cell_count } }
+  }
+
+  none
 }
 
 pub fn Sheet.has_column(self, name: Str) -> Bool { @names.has(name) }
