@@ -39,10 +39,22 @@ pub fn Statement.is_provisional(self) -> Bool {
 // What the season pays for each hectare, whatever is supplied for its missing days. A gap before
 // sowing could move every phase, so then nothing is certain.
 pub fn Statement.assured_per_ha(self) -> Rate {
+  claim result.units
+    == if @sowing.missing.is_empty() { min(paise_complete(@phases), @paid_per_ha.units) } else { 0 }
+
   if not @sowing.missing.is_empty() { return 0 }
 
   // These phases are a part of the season, so they reach its cap only if `paid_per_ha` has.
   min(@phases.sum(phase => Rupees(phase.assured_per_ha())), @paid_per_ha)
+}
+
+// What the phases with no missing day pay.
+spec fn paise_complete(assessed: [PhaseStatement]) -> Int {
+  assessed.sum(phase => paise_if_complete(phase))
+}
+
+spec fn paise_if_complete(phase: PhaseStatement) -> Int {
+  if every day in phase.days { day.rain is not :missing } { phase.paid_per_ha.units } else { 0 }
 }
 
 // The part of the payout that is already certain. On a final statement, that's all of it.

@@ -36,3 +36,72 @@ pub proof fn final_statement_stands(
     prove second.phases == first.phases
   }
 }
+
+// `later` has the same rain on every day that had a reading.
+pub spec fn only_fills_gaps(terms: Policy, readings: Readings, later: Readings) -> Bool {
+  every date: Date {
+    rain_on(readings, date, terms.max_daily_mm) is :missing
+      or rain_on(later, date, terms.max_daily_mm) == rain_on(readings, date, terms.max_daily_mm)
+  }
+}
+
+// The assured amount is what the complete phases pay, under the policy's own caps.
+pub proof fn assured_counts_complete_phases(terms: Policy, readings: Readings, area: Area) {
+  spec statement = settle(terms, readings, area)
+  spec limit = min(terms.sum_insured_per_ha, terms.season_cap_per_ha else terms.sum_insured_per_ha)
+  claim statement.assured().units
+    == if statement.sowing.missing.is_empty() {
+      exact_paise(min(paise_complete(statement.phases), limit.units), area)
+    } else {
+      0
+    }
+
+  claim statement.assured() <= statement.payout
+  claim statement.is_provisional() or statement.assured() == statement.payout
+
+  sum_le(statement.phases, phase => paise_if_complete(phase), phase => phase.paid_per_ha.units)
+}
+
+// It's safe to pay the assured amount: no reading for a missing day can take any of it back.
+pub proof fn assured_never_falls(terms: Policy, readings: Readings, later: Readings, area: Area) {
+  require only_fills_gaps(terms, readings, later)
+  claim settle(terms, readings, area).assured() <= settle(terms, later, area).assured()
+
+  spec first = settle(terms, readings, area)
+  spec second = settle(terms, later, area)
+  if first.sowing.missing.is_empty() {
+    spec opens = terms.sowing.opens.day_number()
+    spec count = terms.sowing.closes.day_number() - opens + 1
+    spec window = days_from(readings, opens, count, terms.max_daily_mm)
+    spec later_window = days_from(later, opens, count, terms.max_daily_mm)
+    prove every at, day in window { day.date == later_window[at].date }
+    sowing.sowing_without_gaps_stands(
+      terms.sowing, window, first.sowing, later_window, second.sowing,
+    )
+    prove every at, phase in first.phases {
+      if every day in phase.days { day.rain is not :missing } {
+        second.phases[at].days == phase.days
+      }
+    } by {
+      prove every offset, day in phase.days { second.phases[at].days[offset].date == day.date }
+      prove every offset, day in phase.days {
+        day.rain is :missing or second.phases[at].days[offset] == day
+      }
+    }
+
+    complete_phases_add_up(first.phases, second.phases)
+    assured_counts_complete_phases(terms, readings, area)
+    assured_counts_complete_phases(terms, later, area)
+  }
+}
+
+proof fn complete_phases_add_up(first: [PhaseStatement], second: [PhaseStatement]) {
+  require first.size == second.size
+  require every at, phase in first { paise_if_complete(phase) <= paise_if_complete(second[at]) }
+  decreases first.size
+  claim paise_complete(first) <= paise_complete(second)
+
+  if not first.is_empty() {
+    complete_phases_add_up(first[..first.size - 1], second[..second.size - 1])
+  }
+}
