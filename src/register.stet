@@ -1,6 +1,9 @@
 // Settles a roll of farms, and works out what each is to be paid now.
+part proofs/register
+
 import json { Json }
 import ./gauge_csv { ReadingsError, Stations }
+import ./gauges { Readings }
 import ./names { Name, NameKey, name_key }
 import ./policy { Policy }
 import ./roll { Farm, Roll }
@@ -43,17 +46,35 @@ Hold is Shown {
 // This is an i128, since a few farms of the largest area would overflow Rupees.
 pub fn Register.paise_to_pay(self) -> i128 { @farms.sum(entry => i128(entry.pay_now.units)) }
 
-// What a station's readings give each hectare around it.
-data Rates { is_provisional: Bool, payout: Rate, assured: Rate }
+// What a station's readings give each hectare around it. A held station gives nothing.
+data Rates { status: Status, payout: Rate, assured: Rate }
 
 pub fn settle_roll(terms: Policy, stations: Stations, farms: Roll) -> Register {
+  // Each farm has one row, in order, which rests on that farm and its own station alone.
+  claim result.farms.size == farms.size
+  claim every at, entry in result.farms {
+    entry == entry_for(farms[at], rates_at(terms, stations, name_key(farms[at].station)))
+  }
+
+  // A held farm never goes unreported, and there's no false alarm.
+  claim result.held.is_empty() == every entry in result.farms { entry.status is not :held }
+
   // Each station is settled once, however many farms it has.
-  var settled = Map<NameKey, Rates?>(), entries = List<Entry>(), held = List<Hold>()
-  for farm in farms {
+  var settled = Map<NameKey, Rates>(), entries = List<Entry>(), held = List<Hold>()
+  for at, farm in farms {
+    invariant every key, rates in settled { rates == rates_at(terms, stations, key) }
+    invariant entries.size == at
+    invariant every done, entry in entries {
+      entry == entry_for(farms[done], rates_at(terms, stations, name_key(farms[done].station)))
+    }
+
+    invariant held.is_empty() == every _, rates in settled { rates.status is not :held }
+    invariant held.is_empty() == every entry in entries { entry.status is not :held }
+
     key = name_key(farm.station)
     if not settled.has(key) {
       settled[key] = rates_at(terms, stations, key)
-      if settled[key] is none { held.push(hold_on(stations, farm)) }
+      if settled[key].status is :held { held.push(hold_on(stations, farm)) }
     }
 
     entries.push(entry_for(farm, settled[key]))
@@ -88,10 +109,20 @@ fn statement_at(terms: Policy, stations: Stations, key: NameKey, area: Area) -> 
   if readings.is_empty() { none } else { settle(terms, readings, area) }
 }
 
-fn rates_at(terms: Policy, stations: Stations, key: NameKey) -> Rates? {
-  statement = try statement_at(terms, stations, key, 1)
+fn rates_at(terms: Policy, stations: Stations, key: NameKey) -> Rates {
+  claim if readings_at(stations, key) is some(readings) {
+    hectare = settle(terms, readings, 1)
+    result.status == (if hectare.is_provisional() { :provisional } else { :final })
+      and result.payout == hectare.paid_per_ha
+      and result.assured == hectare.assured_per_ha()
+  } else {
+    result.status is :held and result.assured == 0
+  }
+
+  statement = statement_at(terms, stations, key, 1)
+    else return Rates { status: :held, payout: 0, assured: 0 }
   Rates {
-    is_provisional: statement.is_provisional(),
+    status: if statement.is_provisional() { :provisional } else { :final },
     payout: statement.paid_per_ha,
     assured: statement.assured_per_ha(),
   }
@@ -105,25 +136,20 @@ fn hold_on(stations: Stations, farm: Farm) -> Hold {
   }
 }
 
-fn entry_for(farm: Farm, rates: Rates?) -> Entry {
-  status: Status = match rates {
-    some(found) => if found.is_provisional { :provisional } else { :final }
-    none => :held
-  }
-
-  payout = rates.map(found => for_area(found.payout, farm.area_ha))
-  assured = rates.map(found => for_area(found.assured, farm.area_ha)) else 0
+fn entry_for(farm: Farm, rates: Rates) -> Entry {
+  payout = for_area(rates.payout, farm.area_ha)
+  assured = for_area(rates.assured, farm.area_ha)
   pay_now = max(assured - farm.paid, 0)
   Entry {
     farm: farm.name,
     station: farm.station,
     area_ha: farm.area_ha,
-    status,
-    payout,
+    status: rates.status,
+    payout: if rates.status is :held { none } else { payout },
     assured,
     paid_before: farm.paid,
     pay_now,
     paid: farm.paid + pay_now,
-    overpaid: if status is :final and payout is some(due) { max(farm.paid - due, 0) } else { 0 },
+    overpaid: if rates.status is :final { max(farm.paid - payout, 0) } else { 0 },
   }
 }

@@ -39,13 +39,21 @@ pub fn Statement.is_provisional(self) -> Bool {
 // What the season pays for each hectare, whatever is supplied for its missing days. A gap before
 // sowing could move every phase, so then nothing is certain.
 pub fn Statement.assured_per_ha(self) -> Rate {
+  claim never panics
   claim result.units
     == if @sowing.missing.is_empty() { min(paise_complete(@phases), @paid_per_ha.units) } else { 0 }
 
   if not @sowing.missing.is_empty() { return 0 }
 
   // These phases are a part of the season, so they reach its cap only if `paid_per_ha` has.
-  min(@phases.sum(phase => Rupees(phase.assured_per_ha())), @paid_per_ha)
+  var assured: Rate = 0
+  for at, phase in @phases {
+    invariant assured.units == min(paise_complete(@phases[..at]), @paid_per_ha.units)
+
+    assured = min(assured + phase.assured_per_ha(), @paid_per_ha)
+  }
+
+  assured
 }
 
 // What the phases with no missing day pay.
@@ -58,7 +66,11 @@ spec fn paise_if_complete(phase: PhaseStatement) -> Int {
 }
 
 // The part of the payout that is already certain. On a final statement, that's all of it.
-pub fn Statement.assured(self) -> Amount { for_area(@assured_per_ha(), @area_ha) }
+pub fn Statement.assured(self) -> Amount {
+  claim never panics
+
+  for_area(@assured_per_ha(), @area_ha)
+}
 
 // A statement as it's written in JSON.
 data SavedStatement {

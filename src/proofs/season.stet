@@ -105,3 +105,26 @@ proof fn complete_phases_add_up(first: [PhaseStatement], second: [PhaseStatement
     complete_phases_add_up(first[..first.size - 1], second[..second.size - 1])
   }
 }
+
+// The area only scales a statement, so one statement serves all the farms around a station.
+pub proof fn area_changes_no_rate(terms: Policy, readings: Readings, area: Area, other: Area) {
+  spec first = settle(terms, readings, area)
+  spec second = settle(terms, readings, other)
+  claim first.sowing == second.sowing, first.phases == second.phases
+  claim first.paid_per_ha == second.paid_per_ha
+}
+
+// What's assured now is within any later payout, and is all of it if the statement is final.
+pub proof fn assured_stands(terms: Policy, readings: Readings, later: Readings, area: Area) {
+  require only_fills_gaps(terms, readings, later)
+
+  spec first = settle(terms, readings, area)
+  spec due = settle(terms, later, area).payout
+  claim first.assured() <= due
+  claim first.is_provisional() or (first.assured() == due and first.payout == due)
+
+  assured_never_falls(terms, readings, later, area)
+  assured_counts_complete_phases(terms, readings, area)
+  assured_counts_complete_phases(terms, later, area)
+  final_statement_stands(terms, readings, later, area)
+}
