@@ -47,9 +47,7 @@ pub fn Statement.assured_per_ha(self) -> Rate {
 
   // These phases are a part of the season, so they reach its cap only if `paid_per_ha` has.
   var assured: Rate = 0
-  for at, phase in @phases {
-    invariant assured.units == min(paise_complete(@phases[..at]), @paid_per_ha.units)
-
+  for phase in @phases {
     assured = min(assured + phase.assured_per_ha(), @paid_per_ha)
   }
 

@@ -43,6 +43,7 @@ pub proof fn row_follows_own_statement(terms: Policy, stations: Stations, farm: 
   }
 
   if readings_at(stations, name_key(farm.station)) is some(readings) {
+    // The rates came from a statement for 1 ha, but they're the same for the farm's own area.
     season.area_changes_no_rate(terms, readings, 1, farm.area_ha)
   }
 }

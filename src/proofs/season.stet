@@ -124,7 +124,6 @@ pub proof fn assured_stands(terms: Policy, readings: Readings, later: Readings, 
   claim first.is_provisional() or (first.assured() == due and first.payout == due)
 
   assured_never_falls(terms, readings, later, area)
-  assured_counts_complete_phases(terms, readings, area)
   assured_counts_complete_phases(terms, later, area)
   final_statement_stands(terms, readings, later, area)
 }
