@@ -9,7 +9,8 @@ shortfall, dry spells and downpours, applies the caps, and cites the days behind
 
 That prints [this statement](examples/statement.txt) for 1.5 hectares. Add `--json` to get it as
 data, with every day's reading. The exit code is 1 for an invalid policy or readings, 2 for a bad
-option or an unreadable file, and 3 if the statement couldn't be written.
+option or an unreadable file, and 3 if the statement couldn't be written. To settle many farms at
+once, give [a roll](#a-roll-of-farms) in place of the area.
 
 ## Provisional and final payouts
 
@@ -23,6 +24,43 @@ That payout may go up or down once the readings are supplied. Until then, a miss
 toward sowing or a downpour. The exit code is 0 either way, so a program should read `provisional`
 in the JSON, or call `is_provisional(statement)`. A statement that's read back from JSON is judged
 by its days, so that also works for one that was saved without `provisional`.
+
+## A roll of farms
+
+    tmp/main POLICY READINGS --roll ROLL > register.csv
+
+The roll is CSV with the columns `farm`, `station`, `area_ha` and `paid`, which is the rupees already
+paid this season, or blank for 0. The readings then need a `station` column, and each station is
+settled from its own rows. Names match regardless of surrounding spaces and of the capitals A to Z.
+
+The output is a register, with a row for each farm in the roll's order:
+
+    farm,station,area_ha,status,payout,assured,paid_before,pay_now,paid,overpaid
+    F1,Kadiri,1.5,provisional,24281.25,6281.25,0.00,6281.25,6281.25,0.00
+
+| Column | Meaning |
+|-|-|
+| `status` | `final`, `provisional` or `held`. |
+| `payout` | What `--area` gives on the station's readings. It's blank for a held farm. |
+| `assured` | The same, counting only the phases with no missing day. It's 0 if a day is missing up to and including the sowing date, or the farm is held. |
+| `pay_now` | `assured` less `paid_before`, and never below 0. |
+| `paid` | `paid_before` plus `pay_now`. So once the payments are made, the register is the next roll. |
+| `overpaid` | On a final statement, what was paid beyond the payout. It's never set against another farm. |
+
+Standard error ends with a total, such as "3 farms, Rs 24,281.25 to pay now". `--json` gives the rows
+under `farms` and the total under `pay_now`. `--farm NAME` prints one farm's statement instead, or
+exits with 1 if that farm is unknown or held.
+
+A station is **held** if it has no rows, an unreadable date or reading, or two differing rows for one
+date. If a farm uses it, standard error says why and the exit code is 4, but the register is complete
+and the other farms can be paid. Any other fault in the readings, or any in the roll, gives exit code
+1 and no register.
+
+- A corrected reading, or a late main one for a day that the backup supplied, can lower an amount
+  that was assured and paid. The excess shows as `overpaid` once the statement is final.
+- Write each register to a new file, since `>` would empty the roll before it's read.
+- Names are written as they are, so a spreadsheet may run one that starts with `=`, or turn `007`
+  into 7.
 
 ## The library
 
@@ -39,10 +77,24 @@ fn statement_for(policy_json: Str, readings_csv: Str) -> Text {
 ```
 
 `settle` does no input or output, and you can build its `Policy` and `Readings` in code.
+`assured(statement)` is the part of its payout that's already certain.
+
+```stet
+import insurer/monsoon { Policy, parse_roll, parse_stations, register_csv, settle_roll }
+
+fn register_for(terms: Policy, readings_csv: Str, roll_csv: Str) -> Text {
+  settled = settle_roll(terms, parse_stations(readings_csv), parse_roll(roll_csv))
+  register_csv(settled)  // Or read settled.farms. Any held stations are in settled.held.
+}
+```
+
+There are also `register_json`, `describe_total` and `farm_statement`. In code, a `Roll` is a list of
+`Farm`s, and a station is added by `stations[name_key("Kadiri")] = :readable(readings)`.
 
 ## Readings
 
-A CSV file with the columns `date` (YYYY-MM-DD), `main_mm` and `backup_mm`.
+A CSV file with the columns `date` (YYYY-MM-DD), `main_mm` and `backup_mm`. Here and in a roll, a row
+whose cells are all blank is skipped.
 
 - A reading is valid from 0 to the policy's `max_daily_mm`. `NIL`, `T`, `TR` and `trace` are 0 mm.
 - A lost reading is a blank, a number out of range such as `-999`, a run of `-`, `*` or `?`, or one
@@ -119,10 +171,26 @@ These are proved too:
 - More measured rain on a phase's days never earns less for its downpours.
 - `describe` never panics, even on a statement that was read back from JSON.
 
+And so are these, of a register that `settle_roll` returns:
+
+- **Every farm once.** It has one row for each farm, in the roll's order, and that row depends only
+  on the policy, that farm and its own station.
+- **Payouts.** A farm is held exactly when its station is faulty or has no rows, and then gets
+  nothing. Otherwise its payout, assured amount and status are those of `settle` for its own area.
+- **Assured amounts.** Each is what the phases with no missing day pay, up to the caps and times the
+  area, or 0 if a day is missing up to the sowing date. It's at most the payout, equals it on a final
+  statement, and never falls when readings are supplied for days that had none.
+- **Payments.** `pay_now`, `paid` and `overpaid` are as in the table above.
+- **No overpayment.** Take any later readings that only fill missing days. A farm that hasn't had
+  more than their payout, such as an unpaid one, still hasn't after this register, and has had
+  exactly that if its row is final. So the same holds for each register in turn.
+
 ## Where the proofs stop
 
 - They start from a `Policy` and `Readings`, and end at the `Statement`. Files and the text's wording
   are outside them, and so is running out of memory.
+- Those about a roll start from a `Roll` and `Stations`, and end at the `Register`'s rows. They don't
+  rule out a panic in `settle_roll`.
 - They show that the rules above are followed. Where the spec is silent, those rules are the choices
   in NOTES.md. For one, a missing day adds no rain toward sowing or a downpour, so there it pays
   just as a day of 0 mm would, though the statement names it.
@@ -134,8 +202,9 @@ These are proved too:
 
 A policy's and an area's limits, such as that a scale rises, that its rows can be reached and that
 the season ends by the year 9999, are checked as each value is read or built. So is that a
-statement's phases, events and sowing rain each cite 1 to 1,000 days. Bad input is refused, and a
-bad value that's built in code panics. The proofs rely on those checks.
+statement's phases, events and sowing rain each cite 1 to 1,000 days, and that a roll has no blank
+name or repeated farm. Bad input is refused, and a bad value that's built in code panics.
+The proofs rely on those checks.
 
 ## What's only tested
 
@@ -148,6 +217,10 @@ bad value that's built in code panics. The proofs rely on those checks.
   On generated seasons, the text is read back for each payment and its days, and the command's text
   and JSON are compared with the library's statement.
 - Reading back a saved statement, with or without `provisional`.
+- Reading a roll, matching names, and sorting rows into stations, with their faults. On generated
+  files, each station is compared with a file of its own rows.
+- Which held stations are reported and why, the total, `--farm`, and writing the register so that it
+  reads back as the next roll.
 - That another project can add the library and call it.
 - The command's exit codes, and that the built program settles a season with every number at its
-  limit.
+  limit, and a roll of 200,000 farms around 1,000 stations.
