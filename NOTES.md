@@ -66,7 +66,7 @@
   spelled as for its first farm. They're reported in the roll's order.
 - A roll is also refused for a row with too few or too many cells, a column name that's used twice,
   or joined rows. A quoted cell may run over several lines, unless its first and last lines have
-  just the commas that would make whole rows of them.
+  just the commas that would make whole rows of them. With a roll, that goes for the readings too.
 - `paid` is a plain number, so `6,281.25`, `Rs 500` and `NA` are refused.
 - `--farm` checks the whole roll and readings, but prints no total, and ignores other held stations.
 - In the register's JSON, a held farm's `payout` is null. The count of farms has commas, as in

@@ -52,6 +52,9 @@ pub fn parse_readings(text: Str) -> Readings {
 pub fn parse_stations(text: Str) -> Stations {
   var stations = Stations()
   for_each_row(text, Column.all, sheet => {
+    // Joined rows that hide no readable date would otherwise pass for one station's fault.
+    if sheet.is_joined_row() { fail refusal(sheet, :joined_rows) }
+
     name = sheet.cell(Column.station.name)
     if name.is_blank() { fail refusal(sheet, :blank_station) }
     stations.get_or_insert(name_key(name), :readable(Readings())).add(name, sheet)

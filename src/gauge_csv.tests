@@ -203,6 +203,8 @@ test "any other fault refuses the file, even at a station that is already faulty
     (",x,1O,1", :blank_station),
     ("A,2026-06-01,1", :not_csv(:wrong_cell_count)),
     ("\",2026-06-01,1,1\n\",2026-06-02,1,1", :joined_rows),
+    ("B,\",1,1\nC,\",1,1", :joined_rows),
+    ("B,2026-06-01,1,\"\nC,1/6/2026,1,\"", :joined_rows),
   )
   _ = station_rows("A,x,1,1\n{row}") catch e {
     expect e == ReadingsError { line: 3, reason }

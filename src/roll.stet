@@ -51,14 +51,14 @@ pub fn parse_roll(text: Str) -> Roll {
 
 fn read_farms(text: Str) -> Roll {
   var sheet = Sheet(text)
-  if joins_rows(sheet.cells()) { fail refusal(sheet, :joined_rows) }
+  if sheet.is_joined_row() { fail refusal(sheet, :joined_rows) }
   for column in RollColumn.all {
     if not sheet.has_column(column.name) { fail refusal(sheet, :no_column(column)) }
   }
 
   var farms = List<Farm>(), lines = Map<NameKey, Size>()
   while sheet.next() {
-    if joins_rows(sheet.cells()) { fail refusal(sheet, :joined_rows) }
+    if sheet.is_joined_row() { fail refusal(sheet, :joined_rows) }
     farm = Farm {
       name: name_in(sheet, :farm),
       station: name_in(sheet, :station),
@@ -72,18 +72,6 @@ fn read_farms(text: Str) -> Roll {
   }
 
   farms
-}
-
-// CSV takes all that's between two stray quotes for one cell, which would silently lose a farm.
-// Unlike an address of several lines, such a cell has the rest of one row and the start of another.
-fn joins_rows(cells: [Text]) -> Bool {
-  for at, cell in cells {
-    last_line = cell.cut_last('\n').1 else continue
-    first_line = cell.cut('\n').0
-    if first_line.count(",") == cells.size - 1 - at and last_line.count(",") == at { return true }
-  }
-
-  false
 }
 
 fn name_in(sheet: Sheet, column: RollColumn) -> Name {

@@ -65,3 +65,15 @@ pub fn Sheet.cells(self) -> [Text] { @reader.row }
 pub fn Sheet.cell(self, name: Str) -> Str {
   @reader.row[@names.find(name) else panic("the header was checked for this column")].trim()
 }
+
+// CSV takes all that's between two stray quotes for one cell, which would silently lose a row.
+// Unlike an address of several lines, such a cell has the rest of one row and the start of another.
+pub fn Sheet.is_joined_row(self) -> Bool {
+  for at, cell in @cells() {
+    last_line = cell.cut_last('\n').1 else continue
+    first_line = cell.cut('\n').0
+    if first_line.count(",") == @names.size - 1 - at and last_line.count(",") == at { return true }
+  }
+
+  false
+}
