@@ -1,11 +1,10 @@
 # Notes
 
 ## Open questions
-1. **Should a payment wait for the main gauge?** A phase that the backup gauge completed has no
-   missing day, so it's assured and paid. If the main reading then turns up and lowers the payout,
-   the farm has been overpaid. Rule 9 is taken to cover only readings for days that had none.
-2. **Should a roll be refused if stray quotes, such as ditto marks, join its rows?** The ticket
-   doesn't list that fault. It's refused, since a farm would otherwise drop out of the register.
+1. **May a top-up pass a tiny plot's sum insured, or its season cap?** The ticket tops up every small
+   payout to the minimum, but doesn't lift rule 4, so a top-up stops at the smaller of the two. With
+   the example policy and a minimum of Rs 1,000, that affects plots under 0.04 ha. One of 0.02 ha is
+   insured for Rs 600 and capped at Rs 500, so it gets Rs 500.
 
 ## Rules that must always hold
 1. A missing reading is never treated as a dry day.
@@ -17,13 +16,17 @@
 7. A final statement rests on measured days alone: supplying a reading for any day that lacks one
    never changes it.
 8. A statement is provisional exactly when it names a missing day.
-9. A farm that starts unpaid, and is settled from each register in turn as missing readings arrive,
-   is never overpaid, and ends with exactly its final payout.
+9. A farm that starts unpaid, and is settled from each register in turn as readings arrive for days
+   that had none, is never overpaid, and ends with exactly its final payout.
 10. Every farm is listed once, and no other farm or station affects its amounts.
+11. A minimum never lowers a payout, and never pays a farm that earned nothing.
+12. A farm's payout in the register is the one on its own statement.
 
 ## Other rules
 - A day that the backup gauge supplies isn't missing. A corrected reading, or a late main one, may
   change a final statement.
+- A phase that the backup gauge completed is paid without waiting for the main one, so a late main
+  reading may leave a farm overpaid.
 - A term that can be met, but pays nothing, is accepted, as with a cap of 0, a `need_mm` of 0, or a
   rain scale whose rows have neither `pay` nor `per_mm`.
 - In a shortfall, a missing day is credited with its daily share of the phase's need, rounded up to
@@ -40,6 +43,11 @@
 - `-` is a lost reading, and not a day of no rain. README.md lists all such marks.
 - Each payment for a hectare is rounded to the nearest paisa, with halves going up. The area is
   applied once, after the caps, and rounded the same way. So is the sum insured.
+- A farm's minimum is the least of the policy's `minimum_payout`, its sum insured, and the season's
+  cap times its area. A payout or an assured amount that's under it once rounded is topped up to it,
+  unless it rounds to 0.00.
+- A top-up belongs to the season, so it counts toward no phase's cap and cites no days of its own.
+- A saved statement keeps its farm's minimum. One that was saved without a minimum has none.
 - Days after the file's last row are missing days, so a statement made before the season ends, or
   from last year's file, lists them and is provisional.
 - A saved statement's `provisional` is worked out again when it's read, whatever the file says.
@@ -59,7 +67,8 @@
 - A row whose cells are all blank is skipped, in a roll and in readings, however many cells it has,
   and even above the header. It still counts in line numbers.
 - A farm's assured amount counts only the phases with no missing day, and none if a day is missing
-  in the sowing window, up to and including the sowing date. It's paid that, less what it has had.
+  in the sowing window, up to and including the sowing date. It's paid that with any top-up, less
+  what it has had, however little is left.
 - Only a final statement shows an overpayment, which is never set against another farm.
 - Names of farms and stations match regardless of surrounding spaces and of the capitals A to Z.
 - A held station is reported with its first fault, and spelled as on that line. One with no rows is
