@@ -141,6 +141,21 @@ fn model_phase(phase: Phase, days: [Day], dry_below: Mm) -> PhaseStatement {
   }
 }
 
+// The minimum, less whatever would take a farm past its sum insured or the season's cap.
+fn model_minimum(terms: Policy, area: Area) -> Int {
+  var least = terms.minimum_payout.units
+  least = min(least, rounded(terms.sum_insured_per_ha.units * area.units, 10_000))
+  if terms.season_cap_per_ha is some(cap) {
+    least = min(least, rounded(cap.units * area.units, 10_000))
+  }
+
+  least
+}
+
+fn model_top_up(terms: Policy, area: Area, earned: Int) -> Int {
+  if earned == 0 { 0 } else { max(model_minimum(terms, area) - earned, 0) }
+}
+
 fn model(terms: Policy, readings: Readings, area: Area) -> Statement {
   sown = model_sowing(terms, readings)
   var assessed = List<PhaseStatement>(), last = sown.date
@@ -154,6 +169,8 @@ fn model(terms: Policy, readings: Readings, area: Area) -> Statement {
   due = assessed.sum(phase => phase.paid_per_ha.units)
   var paid = min(due, terms.sum_insured_per_ha.units)
   if terms.season_cap_per_ha is some(cap) { paid = min(paid, cap.units) }
+  earned = rounded(paid * area.units, 10_000)
+  top_up = model_top_up(terms, area, earned)
   Statement {
     policy: terms.name,
     area_ha: area,
@@ -162,7 +179,9 @@ fn model(terms: Policy, readings: Readings, area: Area) -> Statement {
     phases: assessed,
     due_per_ha: Rupees.units(due),
     paid_per_ha: Rupees.units(paid),
-    payout: Rupees.units(rounded(paid * area.units, 10_000)),
+    farm_minimum: Rupees.units(model_minimum(terms, area)),
+    top_up: Rupees.units(top_up),
+    payout: Rupees.units(earned + top_up),
   }
 }
 
@@ -181,7 +200,8 @@ fn model_assured(terms: Policy, readings: Readings, area: Area) -> Rupees {
   complete = statement.phases.filter(phase => phase.days.all(day => depth(day) is not none))
   var paid = min(complete.sum(phase => phase.paid_per_ha.units), terms.sum_insured_per_ha.units)
   if terms.season_cap_per_ha is some(cap) { paid = min(paid, cap.units) }
-  Rupees.units(rounded(paid * area.units, 10_000))
+  earned = rounded(paid * area.units, 10_000)
+  Rupees.units(earned + model_top_up(terms, area, earned))
 }
 
 // What the gauges report on a day, and the rain that should count. Dry is below 3 mm.
@@ -283,6 +303,10 @@ type Case =
   | provisional
   | final_on_backup
   | partly_assured
+  | topped_up
+  | top_up_at_sum_insured
+  | topped_up_early
+  | nothing_to_top_up
 
 fn Case.is_in(self, statement: Statement) -> Bool {
   match self {
@@ -305,6 +329,12 @@ fn Case.is_in(self, statement: Statement) -> Bool {
     :final_on_backup => not statement.is_provisional()
       and statement.phases.any(phase => phase.days.any(day => day.rain is :backup(_)))
     :partly_assured => 0 < statement.assured() < statement.payout
+    :topped_up => statement.top_up > 0 and statement.payout < statement.sum_insured
+    :top_up_at_sum_insured => statement.top_up > 0 and statement.payout == statement.sum_insured
+    :topped_up_early => statement.is_provisional()
+      and statement.farm_minimum > 0
+      and statement.assured() == statement.farm_minimum
+    :nothing_to_top_up => statement.farm_minimum > 0 and statement.payout == 0
   }
 }
 

@@ -1,4 +1,5 @@
-// A policy's terms. Its money is for each hectare, so one policy serves all the farms near a gauge.
+// A policy's terms. Its money, apart from the minimum, is for each hectare, so one policy serves
+// all the farms near a gauge.
 import json { Json }
 import ./phases { Phase }
 import ./sowing { SowingRule }
@@ -10,8 +11,9 @@ pub data Policy {
   name: Text,
   sum_insured_per_ha: Rate,
   season_cap_per_ha: Rate? = none,
-  dry_below_mm: Depth,  // A day with less rain than this is dry.
-  max_daily_mm: Depth,  // A reading above this is a fault in the gauge.
+  minimum_payout: Rate = 0,  // This is for a farm's whole season, whatever its area.
+  dry_below_mm: Depth,       // A day with less rain than this is dry.
+  max_daily_mm: Depth,       // A reading above this is a fault in the gauge.
   sowing: SowingRule,
   phases: Phases,  // Each starts on the day after the one before it ends.
 }

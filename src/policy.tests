@@ -29,6 +29,19 @@ test "a number that is out of range or too fine is refused" {
   expect refusal(`"rain_mm": 40`, `"rain_mm": 0`) == `"sowing": must have rain_mm above 0`
 }
 
+test "a minimum payout is optional, and has the limits of the other amounts" {
+  expect parse_policy(groundnut).minimum_payout == 0
+
+  (minimum, outcome) = each(
+    ("0", "accepted"),
+    ("100000000", "accepted"),
+    ("-1", `"minimum_payout": must be 0 to 100000000`),
+    ("100000000.01", `"minimum_payout": must be 0 to 100000000`),
+    ("1000.005", `"minimum_payout": must have at most 2 digits after the point`),
+  )
+  expect refusal(`"sowing"`, "\"minimum_payout\": {minimum}, \"sowing\"") == outcome
+}
+
 test "a scale that doesn't rise is refused" {
   expect refusal(`"pay": 3000`, `"pay": 30`).starts_with(`"phases[1].shortfall.scale": must`)
   expect refusal(`"from_days": 12`, `"from_days": 7`)

@@ -7,7 +7,7 @@ import ./gauges { Readings }
 import ./names { Name, NameKey, name_key }
 import ./policy { Policy }
 import ./roll { Farm, Roll }
-import ./season { Statement, for_area, settle }
+import ./season { Statement, for_area, minimum_for, settle, topped_up }
 import ./units { Amount, Area, Rate }
 
 pub data Register {
@@ -53,7 +53,7 @@ pub fn settle_roll(terms: Policy, stations: Stations, farms: Roll) -> Register {
   // Each farm has one row, in order, which rests on that farm and its own station alone.
   claim result.farms.size == farms.size
   claim every at, entry in result.farms {
-    entry == entry_for(farms[at], rates_at(terms, stations, name_key(farms[at].station)))
+    entry == entry_for(terms, farms[at], rates_at(terms, stations, name_key(farms[at].station)))
   }
 
   // A held farm never goes unreported, and there's no false alarm.
@@ -65,7 +65,8 @@ pub fn settle_roll(terms: Policy, stations: Stations, farms: Roll) -> Register {
     invariant every key, rates in settled { rates == rates_at(terms, stations, key) }
     invariant entries.size == at
     invariant every done, entry in entries {
-      entry == entry_for(farms[done], rates_at(terms, stations, name_key(farms[done].station)))
+      entry
+        == entry_for(terms, farms[done], rates_at(terms, stations, name_key(farms[done].station)))
     }
 
     invariant held.is_empty() == every _, rates in settled { rates.status is not :held }
@@ -77,7 +78,7 @@ pub fn settle_roll(terms: Policy, stations: Stations, farms: Roll) -> Register {
       if settled[key].status is :held { held.push(hold_on(stations, farm)) }
     }
 
-    entries.push(entry_for(farm, settled[key]))
+    entries.push(entry_for(terms, farm, settled[key]))
   }
 
   Register { farms: entries, held }
@@ -136,9 +137,10 @@ fn hold_on(stations: Stations, farm: Farm) -> Hold {
   }
 }
 
-fn entry_for(farm: Farm, rates: Rates) -> Entry {
-  payout = for_area(rates.payout, farm.area_ha)
-  assured = for_area(rates.assured, farm.area_ha)
+fn entry_for(terms: Policy, farm: Farm, rates: Rates) -> Entry {
+  minimum = minimum_for(terms, farm.area_ha)
+  payout = topped_up(for_area(rates.payout, farm.area_ha), minimum)
+  assured = topped_up(for_area(rates.assured, farm.area_ha), minimum)
   pay_now = max(assured - farm.paid, 0)
   Entry {
     farm: farm.name,

@@ -20,7 +20,9 @@ pub fn draw(seed: u32) -> Sample {
   var rng = random.new(seed)
   terms = draw_policy(edit rng)
   readings = draw_readings(edit rng, terms)
-  Sample { terms, readings, area: Hectares.units(1 + up_to(edit rng, 500_000)) }
+  area = Hectares.units(1 + up_to(edit rng, 500_000))
+  minimum_payout = Rupees.units(if rng.chance(0.5) { 0 } else { up_to(edit rng, 1_000_000) })
+  Sample { terms: Policy { ..terms, minimum_payout }, readings, area }
 }
 
 // Small and round numbers are common, since they make ties.

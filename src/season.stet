@@ -17,7 +17,10 @@ pub data Statement {
   phases: List<PhaseStatement>,
   due_per_ha: Amount,  // This is after the phases' caps, and before the season's.
   paid_per_ha: Rate,
-  payout: Amount,
+  // It's kept even with no top-up, since the assured amount may need one.
+  farm_minimum: Amount = 0,
+  top_up: Amount = 0,
+  payout: Amount,  // This includes the top-up.
 }
 
 // The days with no reading, in the sowing window up to the sowing date and in the phases.
@@ -67,7 +70,7 @@ spec fn paise_if_complete(phase: PhaseStatement) -> Int {
 pub fn Statement.assured(self) -> Amount {
   claim never panics
 
-  for_area(@assured_per_ha(), @area_ha)
+  topped_up(for_area(@assured_per_ha(), @area_ha), @farm_minimum)
 }
 
 // A statement as it's written in JSON.
@@ -79,6 +82,8 @@ data SavedStatement {
   phases: List<PhaseStatement>,
   due_per_ha: Amount,
   paid_per_ha: Rate,
+  farm_minimum: Amount = 0,  // Older statements lack this and `top_up`.
+  top_up: Amount = 0,
   payout: Amount,
   provisional: Bool?,  // Older statements lack this, so one that's read is judged by its days.
 }
@@ -95,6 +100,8 @@ pub Statement is StandIn {
       phases: @phases,
       due_per_ha: @due_per_ha,
       paid_per_ha: @paid_per_ha,
+      farm_minimum: @farm_minimum,
+      top_up: @top_up,
       payout: @payout,
       provisional: @is_provisional(),
     }
@@ -109,6 +116,8 @@ pub Statement is StandIn {
       phases: take saved.phases,
       due_per_ha: saved.due_per_ha,
       paid_per_ha: saved.paid_per_ha,
+      farm_minimum: saved.farm_minimum,
+      top_up: saved.top_up,
       payout: saved.payout,
     }
   }
@@ -124,7 +133,7 @@ pub fn settle(terms: Policy, readings: Readings, area: Area) -> Statement {
   claim result.payout <= result.sum_insured
   claim if terms.season_cap_per_ha is some(cap) { result.paid_per_ha <= cap }
 
-  // Up to the caps, all that the statement cites is paid, and nothing else.
+  // Up to the caps, all that the statement cites is paid, and nothing else but its top-up.
   claim result.phases.size == terms.phases.size
   claim every at, phase in result.phases {
     phase.paid_per_ha.units == min(phase.paise_cited(), terms.phases[at].cap_per_ha.units)
@@ -134,7 +143,7 @@ pub fn settle(terms: Policy, readings: Readings, area: Area) -> Statement {
     result.phases.sum(phase => phase.paid_per_ha.units),
     min(terms.sum_insured_per_ha, terms.season_cap_per_ha else terms.sum_insured_per_ha).units,
   )
-  claim result.payout.units == exact_paise(result.paid_per_ha.units, area)
+  claim result.payout.units == exact_paise(result.paid_per_ha.units, area) + result.top_up.units
 
   // The statement's other figures agree with those.
   claim result.policy == terms.name, result.area_ha == area
@@ -186,6 +195,9 @@ pub fn settle(terms: Policy, readings: Readings, area: Area) -> Statement {
   assessed = assess_phases(terms, readings, sown.date.day_number() + 1)
   due_per_ha = assessed.sum(phase => Rupees(phase.paid_per_ha))
   paid_per_ha = min(due_per_ha, terms.limit_per_ha())
+  earned = for_area(paid_per_ha, area)
+  farm_minimum = minimum_for(terms, area)
+  payout = topped_up(earned, farm_minimum)
   Statement {
     policy: terms.name,
     area_ha: area,
@@ -194,7 +206,9 @@ pub fn settle(terms: Policy, readings: Readings, area: Area) -> Statement {
     phases: assessed,
     due_per_ha,
     paid_per_ha,
-    payout: for_area(paid_per_ha, area),
+    farm_minimum,
+    top_up: payout - earned,
+    payout,
   }
 }
 
@@ -266,4 +280,13 @@ pub fn for_area(rate: Rate, area: Area) -> Amount {
   claim result.units == exact_paise(rate.units, area)
 
   rate.mul(area, :half_up) else panic("the units' limits keep this small")
+}
+
+// The policy's minimum, as far as a farm's sum insured and the season's cap leave room for it.
+pub fn minimum_for(terms: Policy, area: Area) -> Amount {
+  min(terms.minimum_payout, for_area(terms.limit_per_ha(), area))
+}
+
+pub fn topped_up(earned: Amount, minimum: Amount) -> Amount {
+  if 0 < earned < minimum { minimum } else { earned }
 }

@@ -115,6 +115,31 @@ test "nothing is assured if a day is missing up to and including the sowing date
   expect settle(sample, readings, 1).assured() == 0
 }
 
+test "a payout under the minimum is topped up to it, and no other is" {
+  (minimum_payout, top_up): (Rate, Rupees) =
+    each((0, 0), (59.99, 0), (60, 0), (60.01, 0.01), (500, 440))
+  statement = settle(Policy { ..sample, minimum_payout }, main_gauge([20, 9, 9, 9, 9, 9, 9]), 1)
+  expect statement.paid_per_ha == 60
+  expect statement.top_up == top_up and statement.payout == 60 + top_up
+}
+
+test "a payout that rounds to 0.00 isn't topped up" {
+  (area, payout): (Area, Rupees) = each((0.0001, 0), (0.0002, 0.05))
+  terms = Policy { ..sample, minimum_payout: 0.05 }
+  statement = settle(terms, main_gauge([20, 9, 9, 9, 10, 10, 10]), area)
+  expect statement.paid_per_ha == 30
+  expect statement.payout == payout and statement.assured() == payout
+}
+
+test "a top-up stops at the season's cap or the sum insured, whichever is less" {
+  (season_cap_per_ha, payout): (Rate?, Rupees) = each((none, 500), (800, 400), (9000, 500), (0, 0))
+  terms = Policy { ..sample, season_cap_per_ha, minimum_payout: 600 }
+  statement = settle(terms, main_gauge([20, 9, 9, 9]), 0.5)
+  expect statement.sum_insured == 500
+  expect statement.payout == payout and statement.assured() == payout
+  expect json.decode_strict<Statement>(json.encode(statement)).assured() == payout
+}
+
 // The command wrote this before statements had `provisional`.
 const older_statement: Str = `{"policy":"Old","area_ha":1.0000,"sum_insured":100.00,"sowing":{"date":"2026-06-11","rain":[{"date":"2026-06-11","rain":{"main":50.00}}],"missing":[]},"phases":[{"name":"Growth","days":[{"date":"2026-06-12","rain":{"backup":3.00}}],"dry_spells":[],"downpours":[],"due_per_ha":0.00,"paid_per_ha":0.00}],"due_per_ha":0.00,"paid_per_ha":0.00,"payout":0.00}`
 

@@ -19,7 +19,7 @@ pub type Rupees = Decimal(2)
 // Money that is owed. The farmer never pays.
 pub type Amount = Rupees where it >= 0
 
-// An amount for each hectare that a policy names.
+// An amount that a policy names. All but its minimum payout are for each hectare.
 pub type Rate = Rupees where 0 <= it <= 100_000_000
 
 pub type Hectares = Decimal(4)

@@ -34,7 +34,7 @@ spec fn Entry.is_held(self) -> Bool {
 
 // Every figure in a row is what the farm's own statement gives.
 pub proof fn row_follows_own_statement(terms: Policy, stations: Stations, farm: Farm) {
-  spec entry = entry_for(farm, rates_at(terms, stations, name_key(farm.station)))
+  spec entry = entry_for(terms, farm, rates_at(terms, stations, name_key(farm.station)))
   claim entry.pays_what_is_assured(farm)
   claim if readings_at(stations, name_key(farm.station)) is some(readings) {
     entry.follows(settle(terms, readings, farm.area_ha))
@@ -57,7 +57,7 @@ pub proof fn farm_is_never_overpaid(terms: Policy, stations: Stations, farm: Far
   }
 
   spec due = settle(terms, last, farm.area_ha).payout
-  spec entry = entry_for(farm, rates_at(terms, stations, name_key(farm.station)))
+  spec entry = entry_for(terms, farm, rates_at(terms, stations, name_key(farm.station)))
   claim if farm.paid <= due {
     entry.paid <= due and entry.overpaid == 0 and (entry.status is not :final or entry.paid == due)
   }
