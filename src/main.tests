@@ -1,6 +1,7 @@
 // These tests run the real main on a simulated machine.
 import server/scenarios { CommandResult, run_command, start_command, write_file }
 import ./gauges { Readings }
+import ./helpers { june }
 import ./samples
 import ./units { Mm }
 import ./season
@@ -183,5 +184,84 @@ test "a policy with a dry spell longer than its phase gets no statement" with sc
       exit_code: 1,
       stderr: "monsoon: policy: \"phases[1]\": must have no dry_spell from_days above its days\n",
     }
+  })
+}
+
+fn set_minimum(rupees: Str) {
+  write_file("policy", groundnut.replace(`"sowing"`, "\"minimum_payout\": {rupees}, \"sowing\""))
+}
+
+// What follows the example's season total and the blank line under it.
+fn ending_for(area: Str) -> Text {
+  printed = run_command("policy rain --area {area}").stdout
+  printed.cut_text("{"Season total".pad_end(63)}16,187.50\n\n").1 else panic("there is a total")
+}
+
+test "a small payout is topped up, and the statement says by how much" with scenarios {
+  with_tool(() => {
+    set_minimum("1000")
+    expect ending_for("0.05")
+      == "Small payout of Rs 809.38, topped up by Rs 190.62\n"
+        + "Provisional payout for 0.05 ha: Rs 1,000.00 (1 day has no reading)\n"
+
+    saved = run_command("policy rain --area 0.05 --json").stdout
+    expect saved.contains(
+      `"paid_per_ha":16187.50,"farm_minimum":1000.00,"top_up":190.62,"payout":1000.00,`
+    )
+  })
+}
+
+test "a large payout isn't topped up, nor is a small one without a minimum" with scenarios {
+  with_tool(() => {
+    small = "Provisional payout for 0.05 ha: Rs 809.38 (1 day has no reading)\n"
+    expect ending_for("0.05") == small
+    set_minimum("0")
+    expect ending_for("0.05") == small
+
+    set_minimum("1000")
+    expect printed_for(gauge_rows) == expected
+    expect printed_for(gauge_rows, "--json").contains(`"top_up":0.00,`)
+  })
+}
+
+test "a payout is topped up only if it's at least a paisa short" with scenarios {
+  with_tool(() => {
+    set_minimum("1295")
+    expect ending_for("0.08")
+      == "Provisional payout for 0.08 ha: Rs 1,295.00 (1 day has no reading)\n"
+
+    set_minimum("1295.01")
+    expect ending_for("0.08")
+      == "Small payout of Rs 1,295.00, topped up by Rs 0.01\n"
+        + "Provisional payout for 0.08 ha: Rs 1,295.01 (1 day has no reading)\n"
+  })
+}
+
+test "a tiny plot is topped up only as far as its season's cap" with scenarios {
+  with_tool(() => {
+    set_minimum("1000")
+    expect ending_for("0.02")
+      == "Small payout of Rs 323.75, topped up by Rs 176.25\n"
+        + "Provisional payout for 0.02 ha: Rs 500.00 (1 day has no reading)\n"
+  })
+}
+
+test "a farm that earned nothing gets no minimum" with scenarios {
+  rows = june(10).through(june(122)).map(date => "{date},10,10\n")
+  with_tool(() => {
+    set_minimum("1000")
+    write_file("rain", "date,main_mm,backup_mm\n{rows.join("")}")
+    expect run_command("policy rain --area 0.05").stdout
+      .ends_with(" 0.00\n\nPayout for 0.05 ha: Rs 0.00\n")
+  })
+}
+
+test "a policy with a bad minimum gets no statement" with scenarios {
+  minimum = each("-1", "1000.005", "100000000.01")
+  with_tool(() => {
+    set_minimum(minimum)
+    outcome = run_command("policy rain --area 0.05")
+    expect outcome.exit_code == 1 and outcome.stdout == ""
+    expect outcome.stderr.starts_with(`monsoon: policy: "minimum_payout": must`)
   })
 }

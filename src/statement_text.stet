@@ -23,10 +23,16 @@ pub fn describe(statement: Statement) -> Text {
     out += row("Capped at", money(statement.paid_per_ha))
   }
 
+  out += "\n"
+  if statement.top_up > 0 {
+    earned = statement.payout - statement.top_up
+    out += "Small payout of Rs {money(earned)}, topped up by Rs {money(statement.top_up)}\n"
+  }
+
   payout = "for {area}: Rs {money(statement.payout)}"
-  if not statement.is_provisional() { return out + "\nPayout {payout}\n" }
+  if not statement.is_provisional() { return out + "Payout {payout}\n" }
   gaps = statement.missing_day_count().with_noun("day has", "days have")
-  out + "\nProvisional payout {payout} ({gaps} no reading)\n"
+  out + "Provisional payout {payout} ({gaps} no reading)\n"
 }
 
 fn describe_sowing(sown: Sowing) -> Text {

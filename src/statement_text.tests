@@ -152,6 +152,12 @@ test "the text gives every payment with its days, and nothing else" (seed: u32) 
   var body = sowing_lines(statement.sowing)
   for at, phase in statement.phases { body += phase_lines(phase, at + 1) }
   body += total_lines("Season total", statement.due_per_ha, statement.paid_per_ha)
+  earned = season.for_area(statement.paid_per_ha, sample.area)
+  if statement.payout != earned {
+    numbers: List<Int> = [earned.units, statement.payout.units - earned.units]
+    body.push(Line { words: "Small payout of Rs topped up by Rs", numbers })
+  }
+
   expect lines[2..lines.size - 1].map(line => read_line(line)) == body
 
   (area, insured) = lines[1].cut_text(" ha, insured for Rs ")
