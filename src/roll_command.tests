@@ -226,3 +226,60 @@ test "--farm without a roll is a bad option" with scenarios {
     expect run_command("policy rain.csv --farm F1").exit_code == 2
   })
 }
+
+const small_farms =
+  "farm,station,area_ha,paid\nF1,Kadiri,0.2,\nF2,Gooty,0.05,809.38\nF3,Gooty,0.05,1100\n"
+
+fn with_minimum(scene: fn()) {
+  with_tool(() => {
+    write_file("policy", groundnut.replace(`"sowing"`, `"minimum_payout": 1000, "sowing"`))
+    scene()
+  })
+}
+
+test "a register pays from the topped-up amounts" with scenarios {
+  with_minimum(() => {
+    expect run_roll(small_farms, rain()) == CommandResult {
+      stdout: header
+        + "F1,Kadiri,0.2,provisional,3237.50,1000.00,0.00,1000.00,1000.00,0.00\n"
+        + "F2,Gooty,0.05,final,1000.00,1000.00,809.38,190.62,1000.00,0.00\n"
+        + "F3,Gooty,0.05,final,1000.00,1000.00,1100.00,0.00,1100.00,100.00\n",
+      stderr: "3 farms, Rs 1,190.62 to pay now\n",
+    }
+  })
+}
+
+test "--farm shows a top-up of the payout, but not one of the assured amount" with scenarios {
+  with_minimum(() => {
+    expect run_roll(small_farms, rain(), "--farm F1").stdout
+      .ends_with("16,187.50\n\nProvisional payout for 0.2 ha: Rs 3,237.50 (1 day has no reading)\n")
+    expect run_roll(small_farms, rain(), "--farm F2").stdout.ends_with(
+      "\n\nSmall payout of Rs 809.38, topped up by Rs 190.62\nPayout for 0.05 ha: Rs 1,000.00\n"
+    )
+  })
+}
+
+test "a top-up that was paid early counts toward the final payout" with scenarios {
+  with_minimum(() => {
+    register = run_roll(small_farms, rain()).stdout
+    expect run_roll(register, rain().replace("07-30,-999,", "07-30,100,")).stdout.lines()[1]
+      == "F1,Kadiri,0.2,final,2237.50,2237.50,1000.00,1237.50,2237.50,0.00"
+  })
+}
+
+test "a farm with nothing assured, or a held one, gets no minimum yet" with scenarios {
+  with_minimum(() => {
+    late_start = rain_without(row => row.starts_with("Kadiri,2026-06-10"))
+    expect run_roll(small_farms, late_start).stdout.lines()[1]
+      == "F1,Kadiri,0.2,provisional,3237.50,0.00,0.00,0.00,0.00,0.00"
+    expect run_roll(small_farms, misread_rain()).stdout.lines()[2]
+      == "F2,Gooty,0.05,held,,0.00,809.38,0.00,809.38,0.00"
+  })
+}
+
+test "in a register too, a tiny plot's top-up stops at its own cap" with scenarios {
+  with_minimum(() => {
+    expect run_roll(small_farms.replace("0.2", "0.02"), rain()).stdout.lines()[1]
+      == "F1,Kadiri,0.02,provisional,500.00,500.00,0.00,500.00,500.00,0.00"
+  })
+}

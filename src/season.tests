@@ -2,6 +2,7 @@ import json
 import time { Date }
 import ./downpours { DownpourCover }
 import ./dry_spells { DrySpellCover }
+import ./gauge_csv { parse_readings }
 import ./gauges { Report }
 import ./helpers { june, outline }
 import ./phases { Phase }
@@ -155,4 +156,22 @@ test "a saved statement is judged by its days, with or without `provisional`" {
   statement = json.decode_strict<Statement>(with_gap)
   expect statement.is_provisional()
   expect json.encode(statement).ends_with(`"provisional":true}`)
+}
+
+const groundnut: Str = embed "../examples/groundnut.json"
+const readings_csv: Str = embed "../examples/readings.csv"
+
+test "a saved statement keeps its topped-up assured amount" {
+  terms = Policy { ..policy.parse_policy(groundnut), minimum_payout: 1000 }
+  saved = json.encode(settle(terms, parse_readings(readings_csv), 0.2))
+  statement = json.decode_strict<Statement>(saved)
+  expect statement.payout == 3237.50 and statement.top_up == 0 and statement.assured() == 1000
+}
+
+// The command wrote this for 0.2 ha of the example, before policies had a minimum.
+const before_minimum: Str = embed "../test/data/statement_before_minimum.json"
+
+test "a statement that was saved before there were minimums keeps its amounts" {
+  statement = json.decode_strict<Statement>(before_minimum)
+  expect statement.payout == 3237.50 and statement.top_up == 0 and statement.assured() == 837.50
 }
