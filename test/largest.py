@@ -28,6 +28,7 @@ phases = [
 policy = {
     "name": "Largest",
     "sum_insured_per_ha": most,
+    "minimum_payout": most,
     "dry_below_mm": deepest,
     "max_daily_mm": deepest,
     "sowing": {

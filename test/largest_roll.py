@@ -6,6 +6,7 @@ import os
 import pathlib
 import subprocess
 import sys
+from decimal import Decimal
 
 farm_count, station_count = map(int, sys.argv[1:] or [200_000, 1000])
 examples = pathlib.Path(__file__).resolve().parent.parent / "examples"
@@ -52,8 +53,8 @@ with open("roll.csv", "w") as file:
         total += now
 
 
-def run(roll, *options, exit_code=4):
-    command = [os.environ["PROGRAM"], examples / "groundnut.json", "readings.csv", "--roll", roll]
+def run(roll, *options, exit_code=4, policy=examples / "groundnut.json"):
+    command = [os.environ["PROGRAM"], policy, "readings.csv", "--roll", roll]
     done = subprocess.run(command + list(options), capture_output=True, text=True)
     assert done.returncode == exit_code, done.stderr[-200:]
     return done.stdout, done.stderr.splitlines()
@@ -72,3 +73,14 @@ assert run("register.csv")[1][-1] == f"{farm_count:,} farms, Rs 0.00 to pay now"
 
 statement, _ = run("roll.csv", "--farm", "f0", exit_code=0)
 assert "payout for 100000000 ha: Rs 1,618,750,000,000.00" in statement
+
+# With a minimum of Rs 1,000, each small amount rises to that, or to the cap of Rs 25,000 a hectare.
+terms = json.loads((examples / "groundnut.json").read_text())
+pathlib.Path("minimum.json").write_text(json.dumps({**terms, "minimum_payout": 1000}))
+register, _ = run("roll.csv", policy="minimum.json")
+assert len(register.splitlines()) == 1 + farm_count
+for before, after in zip(expected, register.splitlines()[1:]):
+    before, after = before.split(","), after.split(",")
+    least = min(1000, Decimal(before[2]) * 25_000)
+    raised = [f"{least:.2f}" if cell and 0 < Decimal(cell) < least else cell for cell in before[4:6]]
+    assert after[:6] == before[:4] + raised, after

@@ -36,6 +36,12 @@ fn main() {
   if not monsoon.register_json(settled).ends_with(":6281.25}") { panic("F1's is the total") }
   Console.print(monsoon.register_csv(settled) + monsoon.describe_total(settled))
   for hold in settled.held { Console.print("{hold}") }
+
+  with_minimum = monsoon.Policy { ..terms, minimum_payout: 1000 }
+  small = settle(with_minimum, readings, 0.05)
+  Console.print("{small.payout} includes {small.top_up}")
+  saved = json.decode<Statement>(json.encode(settle(with_minimum, readings, 0.2)))
+  Console.print("{monsoon.assured(saved)} of {saved.payout} is assured")
 }
 END
 
@@ -45,6 +51,8 @@ F1,kadiri,1.5,provisional,24281.25,6281.25,0.00,6281.25,6281.25,0.00
 F2,Gooty,1,held,,0.00,0.00,0.00,0.00,0.00
 2 farms, Rs 6,281.25 to pay now
 station Gooty is held: readings: line 2: main_mm must be a number with at most two decimal places, or NA
+1000.00 includes 190.62
+1000.00 of 3237.50 is assured
 END
 
 stet run > printed.txt
