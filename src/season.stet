@@ -131,7 +131,9 @@ pub fn settle(terms: Policy, readings: Readings, area: Area) -> Statement {
   // The payout never exceeds the sum insured, or a cap.
   claim result.sum_insured.units == exact_paise(terms.sum_insured_per_ha.units, area)
   claim result.payout <= result.sum_insured
-  claim if terms.season_cap_per_ha is some(cap) { result.paid_per_ha <= cap }
+  claim if terms.season_cap_per_ha is some(cap) {
+    result.paid_per_ha <= cap and result.payout.units <= exact_paise(cap.units, area)
+  }
 
   // Up to the caps, all that the statement cites is paid, and nothing else but its top-up.
   claim result.phases.size == terms.phases.size
@@ -144,6 +146,11 @@ pub fn settle(terms: Policy, readings: Readings, area: Area) -> Statement {
     min(terms.sum_insured_per_ha, terms.season_cap_per_ha else terms.sum_insured_per_ha).units,
   )
   claim result.payout.units == exact_paise(result.paid_per_ha.units, area) + result.top_up.units
+
+  // A small payout is topped up to the minimum, as far as the caps allow.
+  claim result.farm_minimum.units == paise_minimum(terms, area)
+  claim result.top_up.units
+    == paise_top_up(terms, area, exact_paise(result.paid_per_ha.units, area))
 
   // The statement's other figures agree with those.
   claim result.policy == terms.name, result.area_ha == area
@@ -282,8 +289,23 @@ pub fn for_area(rate: Rate, area: Area) -> Amount {
   rate.mul(area, :half_up) else panic("the units' limits keep this small")
 }
 
+spec fn paise_minimum(terms: Policy, area: Area) -> Int {
+  insured = min(terms.minimum_payout.units, exact_paise(terms.sum_insured_per_ha.units, area))
+  if terms.season_cap_per_ha is some(cap) {
+    min(insured, exact_paise(cap.units, area))
+  } else {
+    insured
+  }
+}
+
+spec fn paise_top_up(terms: Policy, area: Area, paise_earned: Int) -> Int {
+  if paise_earned == 0 { 0 } else { max(paise_minimum(terms, area) - paise_earned, 0) }
+}
+
 // The policy's minimum, as far as a farm's sum insured and the season's cap leave room for it.
 pub fn minimum_for(terms: Policy, area: Area) -> Amount {
+  claim result.units == paise_minimum(terms, area)
+
   min(terms.minimum_payout, for_area(terms.limit_per_ha(), area))
 }
 

@@ -45,13 +45,14 @@ pub spec fn only_fills_gaps(terms: Policy, readings: Readings, later: Readings) 
   }
 }
 
-// The assured amount is what the complete phases pay, under the policy's own caps.
+// The assured amount is what the complete phases pay, under the policy's own caps and minimum.
 pub proof fn assured_counts_complete_phases(terms: Policy, readings: Readings, area: Area) {
   spec statement = settle(terms, readings, area)
   spec limit = min(terms.sum_insured_per_ha, terms.season_cap_per_ha else terms.sum_insured_per_ha)
+  spec earned = exact_paise(min(paise_complete(statement.phases), limit.units), area)
   claim statement.assured().units
     == if statement.sowing.missing.is_empty() {
-      exact_paise(min(paise_complete(statement.phases), limit.units), area)
+      earned + paise_top_up(terms, area, earned)
     } else {
       0
     }
@@ -126,4 +127,18 @@ pub proof fn assured_stands(terms: Policy, readings: Readings, later: Readings, 
   assured_never_falls(terms, readings, later, area)
   assured_counts_complete_phases(terms, later, area)
   final_statement_stands(terms, readings, later, area)
+}
+
+// Beside the same policy with no minimum, no farm gets less, and one that got nothing still does.
+pub proof fn minimum_does_no_harm(terms: Policy, readings: Readings, area: Area) {
+  spec offered = settle(terms, readings, area)
+  spec plain = settle(Policy { ..terms, minimum_payout: 0 }, readings, area)
+  claim plain.payout <= offered.payout, plain.assured() <= offered.assured()
+  claim if plain.payout == 0 { offered.payout == 0 }
+  claim if plain.assured() == 0 { offered.assured() == 0 }
+
+  // The top-up is all that's added, and the figures for each hectare are the same.
+  claim offered.payout.units == plain.payout.units + offered.top_up.units
+  claim offered.sowing == plain.sowing, offered.phases == plain.phases
+  claim offered.due_per_ha == plain.due_per_ha, offered.paid_per_ha == plain.paid_per_ha
 }
