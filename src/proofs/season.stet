@@ -24,6 +24,8 @@ pub proof fn final_statement_stands(
     spec count = terms.sowing.closes.day_number() - opens + 1
     spec window = days_from(readings, opens, count, terms.max_daily_mm)
     spec later_window = days_from(later, opens, count, terms.max_daily_mm)
+
+    // Both windows have the same dates, so their days can be compared one by one.
     prove every at, day in window { day.date == later_window[at].date }
     sowing.sowing_without_gaps_stands(
       terms.sowing, window, first.sowing, later_window, second.sowing,
@@ -75,6 +77,8 @@ pub proof fn assured_never_falls(terms: Policy, readings: Readings, later: Readi
     spec count = terms.sowing.closes.day_number() - opens + 1
     spec window = days_from(readings, opens, count, terms.max_daily_mm)
     spec later_window = days_from(later, opens, count, terms.max_daily_mm)
+
+    // Both windows have the same dates, so their days can be compared one by one.
     prove every at, day in window { day.date == later_window[at].date }
     sowing.sowing_without_gaps_stands(
       terms.sowing, window, first.sowing, later_window, second.sowing,
