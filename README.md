@@ -25,6 +25,20 @@ toward sowing or a downpour. The exit code is 0 either way, so a program should 
 in the JSON, or call `is_provisional(statement)`. A statement that's read back from JSON is judged
 by its days, so that also works for one that was saved without `provisional`.
 
+## A minimum payout
+
+If the policy has a `minimum_payout`, a payout that's above 0.00 but under it, once the area is applied
+and it's rounded, is topped up:
+
+    Small payout of Rs 809.38, topped up by Rs 190.62
+    Provisional payout for 0.05 ha: Rs 1,000.00 (1 day has no reading)
+
+**A top-up stops at the farm's sum insured, or at the season's cap times its area,** so a tiny plot may
+get less than the minimum. With the example's cap of Rs 25,000 a hectare, 0.02 ha gets at most Rs 500.
+
+In a statement and its JSON, `top_up` is the sum that was added, or 0, and `payout` includes it.
+`farm_minimum` is the minimum after those limits. Both are 0 in a statement that was saved without them.
+
 ## A roll of farms
 
     tmp/main POLICY READINGS --roll ROLL > register.csv
@@ -42,7 +56,7 @@ The output is a register, with a row for each farm in the roll's order:
 |-|-|
 | `status` | `final`, `provisional` or `held`. |
 | `payout` | What `--area` gives on the station's readings. It's blank for a held farm. |
-| `assured` | The same, counting only the phases with no missing day. It's 0 if a day is missing up to and including the sowing date, or the farm is held. |
+| `assured` | The same, counting only the phases with no missing day, and topped up in the same way. It's 0 if a day is missing up to and including the sowing date, or the farm is held. |
 | `pay_now` | `assured` less `paid_before`, and never below 0. |
 | `paid` | `paid_before` plus `pay_now`. So once the payments are made, the register is the next roll. |
 | `overpaid` | On a final statement, what was paid beyond the payout. It's never set against another farm. |
@@ -108,11 +122,13 @@ whose cells are all blank is skipped.
 ## Policies
 
 A JSON file such as [examples/groundnut.json](examples/groundnut.json), whose figures are made up.
-Money is in rupees for each hectare. Money and rain have up to two decimal places, and the area four.
+Money is in rupees for each hectare, apart from the minimum. Money and rain have up to two decimal
+places, and the area four.
 
 | Field | Meaning |
 |-|-|
 | `sum_insured_per_ha`, `season_cap_per_ha` | The season pays at most the smaller. The cap is optional. |
+| `minimum_payout` | An optional [minimum](#a-minimum-payout), in rupees for a farm's whole season. 0 is the same as none. |
 | `dry_below_mm` | A day with less rain is dry. |
 | `max_daily_mm` | A higher reading is a fault in the gauge. |
 | `sowing` | The phases start the day after `rain_mm` has fallen within `within_days` days, between `opens` and `closes`. Failing that, they start the day after `closes`. |
@@ -158,13 +174,18 @@ this is true of its statement:
 - **No double payment.** No two events on one scale share a day, a `worst` cover pays for at most
   one, and a cover that the phase lacks pays nothing.
 - **Totals.** A phase pays the total of its cited payments up to its cap. The season pays the total
-  of its phases up to its own, times the area, and never more than the sum insured.
+  of its phases up to its own, times the area, plus any top-up. Even with that, it never pays more
+  than the sum insured, or than its cap times the area.
+- **Top-ups.** A payout above 0 is raised to the least of `minimum_payout` and those two limits, if
+  it's below that. No other payout has a top-up.
 
 These are proved too:
 
 - `is_provisional` is true exactly when a statement names a missing day, up to the sowing date or
   in a phase.
 - A final statement stays just as it is, whatever readings are supplied for days that had none.
+- Compared with the same policy without it, a minimum never lowers a payout or an assured amount,
+  never raises one from 0, and changes no figure for each hectare.
 - A scale pays by the last row reached, and never less for a larger measurement.
 - Had a dry day's reading been lost, that phase's shortfall would be smaller, unless it was none
   already, and would pay no more.
@@ -178,8 +199,9 @@ And so are these, of a register that `settle_roll` returns:
 - **Payouts.** A farm is held exactly when its station is faulty or has no rows, and then gets
   nothing. Otherwise its payout, assured amount and status are those of `settle` for its own area.
 - **Assured amounts.** Each is what the phases with no missing day pay, up to the caps and times the
-  area, or 0 if a day is missing up to the sowing date. It's at most the payout, equals it on a final
-  statement, and never falls when readings are supplied for days that had none.
+  area, topped up as a payout is, or 0 if a day is missing up to the sowing date. It's at most the
+  payout, equals it on a final statement, and never falls when readings are supplied for days that
+  had none.
 - **Payments.** `pay_now`, `paid` and `overpaid` are as in the table above.
 - **No overpayment.** Take any later readings that only fill missing days. A farm that hasn't had
   more than their payout, such as an unpaid one, still hasn't after this register, and has had
@@ -213,10 +235,11 @@ The proofs rely on those checks.
   policies, scales, readings and areas. Their phases last up to 10 days.
 - Reading CSV and JSON, and which inputs are accepted or refused. On generated policies, each term
   is tried at, and just beyond, the most that the driest or wettest season reaches.
-- Writing the statement, with its last line, its count of missing days and the JSON's `provisional`.
-  On generated seasons, the text is read back for each payment and its days, and the command's text
-  and JSON are compared with the library's statement.
-- Reading back a saved statement, with or without `provisional`.
+- Writing the statement, with its top-up line, its last line, its count of missing days and the
+  JSON's `provisional`. On generated seasons, the text is read back for each payment and its days, and
+  the command's text and JSON are compared with the library's statement.
+- Reading back a saved statement, with or without `provisional`, `top_up` and `farm_minimum`, and
+  that it keeps its assured amount.
 - Reading a roll, matching names, and sorting rows into stations, with their faults. On generated
   files, each station is compared with a file of its own rows.
 - Which held stations are reported and why, the total, `--farm`, and writing the register so that it
