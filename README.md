@@ -173,22 +173,24 @@ this is true of its statement:
   their measured rain. No other choice of downpours that the cover allows would pay more.
 - **No double payment.** No two events on one scale share a day, a `worst` cover pays for at most
   one, and a cover that the phase lacks pays nothing.
-- **Totals.** A phase pays the total of its cited payments up to its cap. The season pays the total
-  of its phases up to its own, times the area, plus any top-up. Even with that, it never pays more
-  than the sum insured, or than its cap times the area.
-- **Top-ups.** A payout above 0 is raised to the least of `minimum_payout` and those two limits, if
-  it's below that. No other payout has a top-up.
+- **Totals.** A phase pays the total of its cited payments up to its cap. The payout is the total of
+  the phases times the area, plus any top-up. It stops at two limits: the sum insured, and the
+  season's cap times the area.
+- **Top-ups.** A payout that's above 0 but under `minimum_payout` is raised to it, as far as those two
+  limits allow. No other payout has a top-up. The phases' caps don't limit a top-up.
 
 These are proved too:
 
 - `is_provisional` is true exactly when a statement names a missing day, up to the sowing date or
   in a phase.
-- A final statement stays just as it is, whatever readings are supplied for days that had none.
+- A final statement stays just as it is, whatever readings are supplied for missing days. A corrected
+  reading, or a late main one for a day that the backup supplied, can still change it.
 - Compared with the same policy without it, a minimum never lowers a payout or an assured amount,
   never raises one from 0, and changes no figure for each hectare.
-- A scale pays by the last row reached, and never less for a larger measurement.
-- Had a dry day's reading been lost, that phase's shortfall would be smaller, unless it was none
-  already, and would pay no more.
+- A scale pays by the last row reached, and never less for a larger measurement. A shortfall or a
+  downpour of 0 mm pays nothing, even on a scale that starts at 0.
+- If a dry day's readings are lost from both gauges, its phase's shortfall shrinks, if it had one, and
+  pays no more. If only the main one is lost, the backup's counts, and the shortfall may grow.
 - More measured rain on a phase's days never earns less for its downpours.
 - `describe` never panics, even on a statement that was read back from JSON.
 
@@ -203,20 +205,22 @@ And so are these, of a register that `settle_roll` returns:
   payout, equals it on a final statement, and never falls when readings are supplied for days that
   had none.
 - **Payments.** `pay_now`, `paid` and `overpaid` are as in the table above.
-- **No overpayment.** Take any later readings that only fill missing days. A farm that hasn't had
-  more than their payout, such as an unpaid one, still hasn't after this register, and has had
-  exactly that if its row is final. So the same holds for each register in turn.
+- **No overpayment.** A farm that starts unpaid, and is paid from each register in turn, never gets
+  more than its final payout, and has had exactly that once its row is final. This holds as long as
+  new readings only fill missing days, and the policy and the farm's area and station stay the same.
 
 ## Where the proofs stop
 
 - They start from a `Policy` and `Readings`, and end at the `Statement`. Files and the text's wording
   are outside them, and so is running out of memory.
-- Those about a roll start from a `Roll` and `Stations`, and end at the `Register`'s rows. They don't
-  rule out a panic in `settle_roll`.
+- Those about a roll start from a `Roll` and `Stations`, and end at the `Register`'s rows. That
+  every farm in the file reaches the `Roll`, and that its station's name finds the right readings, is
+  only tested. [REVIEWS.md](REVIEWS.md) has files that were misread. Nor do the proofs rule out a panic
+  in `settle_roll`.
 - They show that the rules above are followed. Where the spec is silent, those rules are the choices
   in NOTES.md. For one, a missing day adds no rain toward sowing or a downpour, so there it pays
   just as a day of 0 mm would, though the statement names it.
-- The proofs about a lost reading and about more rain compare one cover on one phase, and not whole
+- The proofs about lost readings and about more rain compare one cover on one phase, and not whole
   seasons. Rain in the sowing window can move the sowing date, and with it every phase. A lost
   reading can also split a dry spell into two that pay more.
 
