@@ -1,16 +1,14 @@
 # Notes
 
 ## Open questions
-1. **May a top-up pass a tiny plot's sum insured, or its season cap?** The ticket tops up every small
-   payout to the minimum, but doesn't lift rule 4, so a top-up stops at the smaller of the two. With
-   the example policy and a minimum of Rs 1,000, that affects plots under 0.04 ha. One of 0.02 ha is
-   insured for Rs 600 and capped at Rs 500, so it gets Rs 500.
+None.
 
 ## Rules that must always hold
 1. A missing reading is never treated as a dry day.
 2. The backup gauge is used only when the main one has no valid reading.
 3. Each day belongs to at most one phase.
-4. The payout never exceeds the sum insured, and no phase or season pays more than its cap.
+4. The payout never exceeds the sum insured, and no phase or season pays more than its cap. A top-up
+   stops at the sum insured and the season's cap, even if that leaves a tiny plot under the minimum.
 5. I'm paid all that the policy's tables give me, up to those caps.
 6. Every payment cites the days behind it, and no day is paid twice on the same scale.
 7. A final statement rests on measured days alone: supplying a reading for any day that lacks one
