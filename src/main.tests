@@ -265,3 +265,25 @@ test "a policy with a bad minimum gets no statement" with scenarios {
     expect outcome.stderr.starts_with(`monsoon: policy: "minimum_payout": must`)
   })
 }
+
+test "ditto marks or a remark on two lines refuse the readings" with scenarios {
+  rows = mended_rows().lines()[1..].map(row => "Patnam,{row},Rao,ok\n")
+  plain = "village,date,main_mm,backup_mm,observer,remark\n{rows.join("")}"
+  broken = each(
+    plain.replace(
+      "74,Rao,ok\nPatnam,2026-08-10,48.5,49.5,Rao,ok",
+      "74,\",ok\n\",\",48.5,49.5,Rao,\"",
+    ),
+    plain.replace("74,Rao,ok", "74,Rao,\"Gauge\noverflowed\""),
+  )
+  with_tool(() => {
+    expect last_line_for(plain) == "Payout for 1.5 ha: Rs 24,281.25"
+
+    write_file("rain", broken)
+    expect run_command("policy rain --area 1.5") == CommandResult {
+      exit_code: 1,
+      stderr: "monsoon: readings: line 62: "
+        + "a row must be one line, so remove line breaks and ditto marks\n",
+    }
+  })
+}

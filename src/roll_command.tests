@@ -283,3 +283,68 @@ test "in a register too, a tiny plot's top-up stops at its own cap" with scenari
       == "F1,Kadiri,0.02,provisional,500.00,500.00,0.00,500.00,500.00,0.00"
   })
 }
+
+// The example's rows, with a reading for its missing day.
+fn mended_rows(station: Str) -> List<Text> {
+  gauge_rows.replace("07-30,-999,", "07-30,0,").lines()[1..].map(row => "{station},{row}")
+}
+
+fn kadiri() -> Text { rain_file(mended_rows("Kadiri")) }
+
+// The register's row for a farm that's paid all of its final payout now.
+fn paid_in_full(farm: Str, payout: Str) -> Text {
+  "{farm},final,{payout},{payout},0.00,{payout},{payout},0.00\n"
+}
+
+const not_one_line = "a row must be one line, so remove line breaks and ditto marks"
+
+test "ditto marks in several columns refuse a roll" with scenarios {
+  roll = """
+    farm,village,bank,seed,station,area_ha,paid
+    F1,Alampur,SBI,K9,Kadiri,1,
+    F2,",",",Kadiri,0.5,
+    F3,",",",Kadiri,3,
+    """
+
+  with_tool(() => {
+    expect_refused(run_roll(roll, kadiri()), "roll: line 3: {not_one_line}", "farms.csv")
+    expect run_roll(roll.replace(`"`, "same"), kadiri()) == CommandResult {
+      stdout: header
+        + paid_in_full("F1,Kadiri,1", "16187.50")
+        + paid_in_full("F2,Kadiri,0.5", "8093.75")
+        + paid_in_full("F3,Kadiri,3", "48562.50"),
+      stderr: "3 farms, Rs 72,843.75 to pay now\n",
+    }
+  })
+}
+
+test "a ditto mark can't close a quote that the row above left open" with scenarios {
+  roll = "farm,owner,station,area_ha,paid\nF1,\"Rao, K.,Kadiri,0.5,\nF2,\",Kadiri,3,\n"
+  with_tool(() => {
+    expect_refused(run_roll(roll, kadiri()), "roll: line 2: {not_one_line}", "farms.csv")
+  })
+}
+
+test "a name or an address is refused on two lines, and paid once on one" with scenarios {
+  roll = each(
+    "farm,station,area_ha,paid\n\"Sy 1,2,3,4,5,6,7,8,9,10\nPatnam\",Kadiri,1.5,\n",
+    "farm,address,station,area_ha,paid\nF1,\"Main Road\nPatnam\",Kadiri,1.5,\n",
+  )
+  with_tool(() => {
+    expect_refused(run_roll(roll, kadiri()), "roll: line 2: {not_one_line}", "farms.csv")
+
+    paid = run_roll(roll.replace("\nPatnam", " Patnam"), kadiri())
+    expect paid.stderr == "1 farm, Rs 24,281.25 to pay now\n"
+    expect run_roll(paid.stdout, kadiri()).stderr == "1 farm, Rs 0.00 to pay now\n"
+  })
+}
+
+test "a line break is refused in an earlier register, or at an unused station" with scenarios {
+  with_tool(() => {
+    register = header + f1.replace("F1", "\"Rao\nK\"")
+    expect_refused(run_roll(register, kadiri()), "roll: line 2: {not_one_line}", "farms.csv")
+
+    readings = kadiri() + "\"Gooty\nEast\",2026-06-10,0,0\n"
+    expect_refused(run_roll(header + f1, readings), "readings: line 73: {not_one_line}", "rain.csv")
+  })
+}
