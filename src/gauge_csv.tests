@@ -244,3 +244,32 @@ test "a station is read just as a file of its own rows would be" (written: List<
     expect stations[name_key("{station}")] == alone
   }
 }
+
+fn with_remarks(take cells: List<Text>, places: [Position; 3], remarks: [Remark; 3]) -> Text {
+  for at, remark in remarks { cells.insert(places[at], remark.written) }
+  cells.join(",")
+}
+
+test "each line of readings is read just as it would be alone" (
+  places: [Position; 3],
+  remarks: [[Remark; 3]; 3],
+) {
+  header = with_remarks(["date", "main_mm", "backup_mm"], places, [:blank; 3])
+  var body = ""
+  for at, own in remarks {
+    body += "{with_remarks(["{june(at)}", "{at}", "7"], places, own)}\n"
+  }
+
+  var readings = Readings()
+  for at, line in body.lines() {
+    alone = parse_readings("{header}\n{line}\n") catch e {
+      expect complaint("{header}\n{body}") == "{ReadingsError { ..e, line: at + 2 }}"
+      return
+    }
+
+    expect alone.size == 1
+    for date, report in alone { readings[date] = report }
+  }
+
+  expect parse_readings("{header}\n{body}") == readings
+}

@@ -65,3 +65,20 @@ test "a register reads back as the next roll" (entry: Entry) {
     },
   ]
 }
+
+// What a name may hold that means something in CSV.
+table Piece       | written: Str {
+  letter          | "F"
+  comma           | ","
+  quote           | "\""
+  line_feed       | "\n"
+  carriage_return | "\r"
+  byte_order_mark | "\u{feff}"
+}
+
+test "any name that a farm can have takes one line, and reads back" (pieces: List<Piece>) {
+  name = names.Name.of(pieces.map(piece => piece.written).join("")) else return
+  written = register_csv(register_of([Entry { ..paying(1), farm: name, station: name }]))
+  expect written.count("\n") == 2 and not written.has('\r')
+  expect parse_roll(written) == [Farm { name, station: name, area_ha: 10, paid: 1 }]
+}

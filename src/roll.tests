@@ -90,3 +90,41 @@ test "a roll that's accepted has every farm" (at: Position, remarks: [Remark; 4]
 
   expect farms == written
 }
+
+fn with_remarks(take cells: List<Text>, places: [Position; 3], remarks: [Remark; 3]) -> Text {
+  for at, remark in remarks { cells.insert(places[at], remark.written) }
+  cells.join(",")
+}
+
+test "each line of a roll is read just as it would be alone" (
+  places: [Position; 3],
+  remarks: [[Remark; 3]; 3],
+) {
+  header = with_remarks(["farm", "station", "area_ha", "paid"], places, [:blank; 3])
+  var body = ""
+  for at, own in remarks {
+    body += "{with_remarks(["F{at}", "A", "{at + 1}", ""], places, own)}\n"
+  }
+
+  var farms = List<Farm>()
+  for at, line in body.lines() {
+    alone = parse_roll("{header}\n{line}\n") catch e {
+      expect complaint("{header}\n{body}") == "{RollError { ..e, line: at + 2 }}"
+      return
+    }
+
+    expect alone.size == 1
+    farms.push(alone[0])
+  }
+
+  expect parse_roll("{header}\n{body}") == farms
+}
+
+test "a line break in any cell refuses a roll, even in the header or a blank row" {
+  var lines: List<Text> = ["farm,station,area_ha,paid,note", "F1,A,1,,", ",,,,", "F2,A,1,5,ok"]
+  (row, column) = (each(0..4), each(0..5))
+  var cells = lines[row].split(',').map(cell => Text(cell))
+  cells[column] = "\"{cells[column]}{each("\n", "\r\n", "\r")}\""
+  lines[row] = cells.join(",")
+  expect complaint(lines.join("\n")) == "{RollError { line: row + 1, reason: :joined_rows }}"
+}
