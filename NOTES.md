@@ -19,6 +19,8 @@ None.
 10. Every farm is listed once, and no other farm or station affects its amounts.
 11. A minimum never lowers a payout, and never pays a farm that earned nothing.
 12. A farm's payout in the register is the one on its own statement.
+13. Each line below an accepted roll's header is a blank row or one farm, and the register is
+    accepted as the next roll.
 
 ## Other rules
 - A day that the backup gauge supplies isn't missing. A corrected reading, or a late main one, may
@@ -59,8 +61,8 @@ None.
   too many cells, and a column name that's used twice. That holds even for a row outside the season,
   or a backup reading that isn't needed. With a roll, a bad date, a bad reading or two rows that
   differ only hold their station.
-- Readings are refused if stray quotes, such as ditto marks, join rows together. A quoted remark may
-  run over several lines, unless a date stands alone in it between commas or line ends.
+- A line break is a line feed or a carriage return. One in quotes is refused even in a row that's
+  otherwise blank, and a quote that's still open at a line's end is reported as a line break.
 - Rows and columns may be in any order, and other columns are ignored.
 - A row whose cells are all blank is skipped, in a roll and in readings, however many cells it has,
   and even above the header. It still counts in line numbers.
@@ -71,9 +73,7 @@ None.
 - Names of farms and stations match regardless of surrounding spaces and of the capitals A to Z.
 - A held station is reported with its first fault, and spelled as on that line. One with no rows is
   spelled as for its first farm. They're reported in the roll's order.
-- A roll is also refused for a row with too few or too many cells, a column name that's used twice,
-  or joined rows. A quoted cell may run over several lines, unless its first and last lines have
-  just the commas that would make whole rows of them. With a roll, that goes for the readings too.
+- A roll is also refused for a row with too few or too many cells, or a column name that's used twice.
 - `paid` is a plain number, so `6,281.25`, `Rs 500` and `NA` are refused.
 - `--farm` checks the whole roll and readings, but prints no total, and ignores other held stations.
 - In the register's JSON, a held farm's `payout` is null. The count of farms has commas, as in

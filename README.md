@@ -103,12 +103,17 @@ fn register_for(terms: Policy, readings_csv: Str, roll_csv: Str) -> Text {
 ```
 
 There are also `register_json`, `describe_total` and `farm_statement`. In code, a `Roll` is a list of
-`Farm`s, and a station is added by `stations[name_key("Kadiri")] = :readable(readings)`.
+`Farm`s, and a station is added by `stations[name_key("Kadiri")] = :readable(readings)`. A farm's name
+and station can't have a line break.
 
 ## Readings
 
 A CSV file with the columns `date` (YYYY-MM-DD), `main_mm` and `backup_mm`. Here and in a roll, a row
 whose cells are all blank is skipped.
+
+**A row is one line.** A line break in any cell refuses a roll or readings, even in a header, an
+ignored column, an unused station's row or an earlier register. That's because ditto marks (`"`) on
+two rows can't be told from a quoted address on two lines. The message gives the row's first line.
 
 - A reading is valid from 0 to the policy's `max_daily_mm`. `NIL`, `T`, `TR` and `trace` are 0 mm.
 - A lost reading is a blank, a number out of range such as `-999`, a run of `-`, `*` or `?`, or one

@@ -4,7 +4,7 @@ import csv
 import time { Date }
 import ./gauges { Readings, Report }
 import ./names { NameKey, name_key, trimmed }
-import ./sheet { Sheet }
+import ./sheet { Sheet, SheetError }
 import ./units { Mm }
 
 // A station's rows give its readings, unless one has a fault. Its name is then as on that row.
@@ -17,7 +17,7 @@ pub data ReadingsError { line: Size, reason: Reason }
 pub type Reason =
   | not_csv(csv.ErrorKind)
   | no_column(Column)
-  | joined_rows
+  | joined_rows  // A cell has a line break, as it does when ditto marks join rows.
   | blank_station
   | bad_date
   | bad_number(Column)
@@ -30,7 +30,7 @@ ReadingsError is Shown {
     why: Text = match @reason {
       :not_csv(kind) => "{kind.message()}"
       :no_column(column) => "there is no column named {column.name}"
-      :joined_rows => "a quotation mark joins this row to a later one, so remove any ditto marks"
+      :joined_rows => "a row must be one line, so remove line breaks and ditto marks"
       :blank_station => "station can't be blank"
       :bad_date => "date must be a day of the calendar, written as YYYY-MM-DD"
       :bad_number(column) => "{column.name} must be a number with at most two decimal places, or NA"
@@ -52,9 +52,6 @@ pub fn parse_readings(text: Str) -> Readings {
 pub fn parse_stations(text: Str) -> Stations {
   var stations = Stations()
   for_each_row(text, Column.all, sheet => {
-    // Joined rows that hide no readable date would otherwise pass for one station's fault.
-    if sheet.is_joined_row() { fail refusal(sheet, :joined_rows) }
-
     name = sheet.cell(Column.station.name)
     if name.is_blank() { fail refusal(sheet, :blank_station) }
     stations.get_or_insert(name_key(name), :readable(Readings())).add(name, sheet)
@@ -72,17 +69,19 @@ fn Station.add(edit self, name: Str, sheet: Sheet) {
 fn for_each_row(text: Str, columns: [Column], read_row: fn(Sheet) fails ReadingsError) {
   {
     var sheet = Sheet(text)
-    if joins_rows(sheet.cells()) { fail refusal(sheet, :joined_rows) }
     for column in columns {
       if not sheet.has_column(column.name) { fail refusal(sheet, :no_column(column)) }
     }
 
-    while sheet.next() {
-      if joins_rows(sheet.cells()) { fail refusal(sheet, :joined_rows) }
-      read_row(sheet)
+    while sheet.next() { read_row(sheet) }
+  } catch SheetError(e) {
+    fail ReadingsError {
+      line: e.line,
+      reason: match e.reason {
+        :not_csv(kind) => :not_csv(kind)
+        :line_break => :joined_rows
+      },
     }
-  } catch csv.ParseError(e) {
-    fail ReadingsError { line: e.line, reason: :not_csv(e.kind) }
   }
 }
 
@@ -92,16 +91,6 @@ fn add_row(edit readings: Readings, sheet: Sheet) {
 
   // Keeping either row would let the order of the file decide the payout.
   if readings.get_or_insert(date, report) != report { fail refusal(sheet, :conflict(date)) }
-}
-
-// CSV takes all that's between two stray quotes for one cell, which would silently lose readings.
-// Unlike a remark of several lines, such a cell has swallowed a row's date.
-fn joins_rows(cells: [Text]) -> Bool {
-  cells.any(written => written.has('\n') and written.lines().any(line => has_date_cell(line)))
-}
-
-fn has_date_cell(line: Str) -> Bool {
-  line.split(',').any(part => Date.parse(part.trim()) is not none)
 }
 
 const lost_signs = ascii_set("-*?")

@@ -76,6 +76,11 @@ test "a refusal says where the fault is, and what to mend" {
 test "an extra cell is reported at its own line, even if it opens a quote" {
   expect rows(",,,,\n2026-06-01,1,1,\"\n2026-06-02,1,1\n\"x") fails ReadingsError {
     line: 3,
+    reason: :joined_rows,
+  }
+
+  expect rows("2026-06-01,1,1,\"") fails ReadingsError {
+    line: 2,
     reason: :not_csv(:wrong_cell_count),
   }
 
@@ -99,8 +104,7 @@ test "ditto marks can't swallow a row" {
     2026-06-03,",90,90
     """
 
-  expect complaint(text)
-    == "line 3: a quotation mark joins this row to a later one, so remove any ditto marks"
+  expect complaint(text) == "line 3: a row must be one line, so remove line breaks and ditto marks"
 }
 
 test "a stray quote in the header can't swallow a row" {
@@ -110,12 +114,12 @@ test "a stray quote in the header can't swallow a row" {
   }
 }
 
-// What a monitor may write in a column of their own, and whether it's a whole cell of CSV.
+// What a monitor may write in a column of their own, and whether it's a whole cell on one line.
 table Remark | written: Str                          | is_whole: Bool {
   blank      | ""                                    | true
   plain      | "Anantapur"                           | true
   dated      | "\"checked,2026-05-30,by hand\""      | true
-  two_lines  | "\"blocked, cleared\non 2026-05-30\"" | true
+  two_lines  | "\"blocked, cleared\non 2026-05-30\"" | false
   escaped    | "\"\"\"\""                            | true
   ditto      | "\""                                  | false
   opening    | "\"funnel"                            | false

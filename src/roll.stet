@@ -1,7 +1,7 @@
 // The insured farms, and the CSV file that lists them.
 import csv
 import ./names { Name, NameKey, name_key, trimmed }
-import ./sheet { Sheet }
+import ./sheet { Sheet, SheetError }
 import ./units { Amount, Area, Hectares, Rupees }
 
 // `paid` is what the farm has already had this season.
@@ -19,7 +19,7 @@ pub data RollError { line: Size, reason: RollReason }
 pub type RollReason =
   | not_csv(csv.ErrorKind)
   | no_column(RollColumn)
-  | joined_rows
+  | joined_rows  // A cell has a line break, as it does when ditto marks join rows.
   | blank_name(RollColumn)
   | repeated_farm(first_line: Size)
   | bad_area
@@ -32,7 +32,7 @@ RollError is Shown {
     why: Text = match @reason {
       :not_csv(kind) => "{kind.message()}"
       :no_column(column) => "there is no column named {column.name}"
-      :joined_rows => "a quotation mark joins this row to a later one, so remove any ditto marks"
+      :joined_rows => "a row must be one line, so remove line breaks and ditto marks"
       :blank_name(column) => "{column.name} can't be blank"
       :repeated_farm(first_line) => "this farm is already on line {first_line}"
       :bad_area => "area_ha must be above 0 and at most 100000000, with at most four decimal places"
@@ -44,21 +44,25 @@ RollError is Shown {
 }
 
 pub fn parse_roll(text: Str) -> Roll {
-  read_farms(text) catch csv.ParseError(e) {
-    fail RollError { line: e.line, reason: :not_csv(e.kind) }
+  read_farms(text) catch SheetError(e) {
+    fail RollError {
+      line: e.line,
+      reason: match e.reason {
+        :not_csv(kind) => :not_csv(kind)
+        :line_break => :joined_rows
+      },
+    }
   }
 }
 
 fn read_farms(text: Str) -> Roll {
   var sheet = Sheet(text)
-  if sheet.is_joined_row() { fail refusal(sheet, :joined_rows) }
   for column in RollColumn.all {
     if not sheet.has_column(column.name) { fail refusal(sheet, :no_column(column)) }
   }
 
   var farms = List<Farm>(), lines = Map<NameKey, Size>()
   while sheet.next() {
-    if sheet.is_joined_row() { fail refusal(sheet, :joined_rows) }
     farm = Farm {
       name: name_in(sheet, :farm),
       station: name_in(sheet, :station),

@@ -17,6 +17,12 @@ test "columns may come in any order, with spaces, other columns and blank rows" 
 
 test "a roll may have no farms" { expect rows(each("", ",,,\n")).is_empty() }
 
+test "a row may be of any length" { expect rows("{"F".repeat(2_000_000)},A,1,").size == 1 }
+
+test "a file that's cut off inside a quote is refused for that" {
+  expect complaint("\"farm") == "line 1: a quote isn't closed"
+}
+
 test "each of the four columns is needed" {
   column = each(RollColumn.all)
   expect complaint("farm,station,area_ha,paid\n".replace(column.name, "other"))
@@ -44,10 +50,7 @@ test "a refusal says where the fault is, and what to mend" {
     ("F2,A,1,-1", "paid must be blank, or a number from 0 up with at most two decimal places"),
     ("F2,A,1", "a row has a different number of cells than the header"),
     ("F2,A,1,6,281.25", "a row has a different number of cells than the header"),
-    (
-      "F2,\",1,\nF3,\",1,",
-      "a quotation mark joins this row to a later one, so remove any ditto marks",
-    ),
+    ("F2,\",1,\nF3,\",1,", "a row must be one line, so remove line breaks and ditto marks"),
   )
   expect complaint("farm,station,area_ha,paid\nF1,A,1,\n,,,\n{row}") == "line 4: {why}"
 }
@@ -58,10 +61,15 @@ test "a roll that's built in code can't repeat a farm either" {
   expect Roll.of([farm, Farm { ..farm, name: " f1" }]) is none
 }
 
-// What a clerk may write in a column of their own, and whether it's a whole cell of CSV.
+test "a farm that's built in code can't have a line break in its name or station" {
+  expect Name.of(each("Rao\nK", "Rao\rK", "Rao K\n")) is none
+}
+
+// What a clerk may write in a column of their own, and whether it's a whole cell on one line.
 table Remark | written: Str                            | is_whole: Bool {
   blank      | ""                                      | true
-  address    | "\"12, Main Road,\nKadiri, Anantapur\"" | true
+  address    | "\"12, Main Road, Kadiri\""             | true
+  two_lines  | "\"12, Main Road,\nKadiri, Anantapur\"" | false
   escaped    | "\"\"\"\""                              | true
   ditto      | "\""                                    | false
   opening    | "\"well"                                | false

@@ -1,79 +1,85 @@
 // Reads a CSV file by its column names, as a spreadsheet saves it.
 import csv
 
-// csv.named_reader isn't used, since it stops at a blank row that is shorter or longer than the
+// A row ends with its line. CSV takes all that's between two quotes for one cell, so ditto marks on
+// different lines would otherwise join their rows, and silently lose one.
+//
+// csv.named_line_reader isn't used, since it refuses a blank row that is shorter or longer than the
 // header.
-pub type Sheet { text: Str, reader: csv.Reader, rows_read: Int = 0, names: List<Text> = [] }
+pub type Sheet { rest: Str, reader: csv.LineReader, names: List<Text> = [] }
+
+pub data SheetError { line: Size, reason: SheetReason }
+pub type SheetReason = not_csv(csv.ErrorKind) | line_break
+
+pub fn has_line_break(text: Str) -> Bool { text.has('\n') or text.has('\r') }
 
 // Reads the header, which is the current row until `next` is called.
 pub fn Sheet.new(text: Str) -> Sheet {
-  var sheet = Sheet { text, reader: csv.reader(text, ',') }
-  if not sheet.next_filled() { return Sheet { text: "", reader: csv.reader("", ',') } }
+  var sheet = Sheet { rest: text, reader: csv.line_reader(',') }
+  sheet.reader.max_row_bytes = Size.largest()  // The whole text is in memory already.
+  if not sheet.next_filled() { return Sheet { rest: "", reader: csv.line_reader(',') } }
 
   sheet.names = sheet.cells().map(name => name.trim().lower_ascii())
   filled = sheet.names.filter(name => not name.is_empty())
-  if Set.of(filled).size < filled.size {
-    fail csv.ParseError { line: sheet.line(), kind: :duplicate_column }
-  }
+  if Set.of(filled).size < filled.size { fail sheet.refusal(:not_csv(:duplicate_column)) }
 
   sheet
 }
 
 // Moves to the next row that isn't blank, or returns false if there is none.
 pub fn Sheet.next(edit self) -> Bool {
-  has_row = @next_filled() catch e { fail @extra_cell_fault() else e }
-  if has_row and @cells().size != @names.size {
-    fail csv.ParseError { line: @line(), kind: :wrong_cell_count }
-  }
-
+  has_row = @next_filled()
+  if has_row and @cells().size != @names.size { fail @refusal(:not_csv(:wrong_cell_count)) }
   has_row
 }
 
 fn Sheet.next_filled(edit self) -> Bool {
-  while @reader.next() {
-    @rows_read += 1
-    if not @cells().all(cell => cell.is_blank()) { return true }
+  while not @rest.is_empty() {
+    if @read_line() and not @cells().all(cell => cell.is_blank()) { return true }
   }
 
   false
 }
 
-// A stray quote in an extra cell may only be noticed many lines later. This reads the row that
-// failed again, to see whether it had too many cells by then.
-fn Sheet.extra_cell_fault(self) -> csv.ParseError? {
-  var again = csv.reader(@text, ',')
-  {
-    for _ in 0..@rows_read { _ = again.next() }
-    again.max_cells = @names.size
-    _ = again.next()
-  } catch e {
-    if e.kind is :too_many_cells { return csv.ParseError { ..e, kind: :wrong_cell_count } }
+// Returns false if the line is empty, and so isn't a row.
+fn Sheet.read_line(edit self) -> Bool {
+  written = if @rest.find('\n') is some(end) { @rest[..end + 1] } else { @rest }
+  @rest = @rest[written.size..]
+  var outcome = @reader.add_line(written)
+  if @reader.is_mid_row() {
+    if has_line_break(written) { fail @refusal(:line_break) }
+    outcome = @reader.end()
   }
 
-  none
+  match outcome {
+    :need_input => false
+    :row if written.trim_suffix("\r\n").has('\r') => fail @refusal(:line_break)
+    :row => true
+    :invalid(_) if @has_extra_cell(written) => fail @refusal(:not_csv(:wrong_cell_count))
+    :invalid(kind) => fail @refusal(:not_csv(kind))
+  }
 }
+
+// Whether a line that isn't CSV has too many cells even before its fault.
+fn Sheet.has_extra_cell(self, written: Str) -> Bool {
+  if @names.is_empty() { return false }
+  var again = csv.reader(written, ',')
+  again.max_cells = @names.size
+  _ = again.next() catch e { return e.kind is :too_many_cells }
+  false
+}
+
+fn Sheet.refusal(self, reason: SheetReason) -> SheetError { SheetError { line: @line(), reason } }
 
 pub fn Sheet.has_column(self, name: Str) -> Bool { @names.has(name) }
 
-// The line on which the current row starts.
-pub fn Sheet.line(self) -> Size { @reader.line }
+// The line that the current row is on. In a file with no rows, the header is missing from line 1.
+pub fn Sheet.line(self) -> Size { max(@reader.line, 1) }
 
 // The current row, just as it was written.
-pub fn Sheet.cells(self) -> [Text] { @reader.row }
+fn Sheet.cells(self) -> [Text] { @reader.row }
 
 // One cell of the current row, trimmed.
 pub fn Sheet.cell(self, name: Str) -> Str {
   @reader.row[@names.find(name) else panic("the header was checked for this column")].trim()
-}
-
-// CSV takes all that's between two stray quotes for one cell, which would silently lose a row.
-// Unlike an address of several lines, such a cell has the rest of one row and the start of another.
-pub fn Sheet.is_joined_row(self) -> Bool {
-  for at, cell in @cells() {
-    last_line = cell.cut_last('\n').1 else continue
-    first_line = cell.cut('\n').0
-    if first_line.count(",") == @names.size - 1 - at and last_line.count(",") == at { return true }
-  }
-
-  false
 }
