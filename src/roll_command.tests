@@ -348,3 +348,36 @@ test "a line break is refused in an earlier register, or at an unused station" w
     expect_refused(run_roll(header + f1, readings), "readings: line 73: {not_one_line}", "rain.csv")
   })
 }
+
+// Gooty's mended readings, as a file with this header and its columns in this order.
+fn gooty_file(titles: Str, order: [Int; 4]) -> Text {
+  rows = mended_rows("Gooty").map(row => order.map(at => row.split(',').list()[at]).join(","))
+  "{titles}\n{rows.join("\n")}\n"
+}
+
+test "a second header that differs refuses the run, whichever station is used" with scenarios {
+  gooty = each(
+    gooty_file("station,date,backup_mm,main_mm", [0, 1, 3, 2]),
+    gooty_file("date,station,main_mm,backup_mm", [1, 0, 2, 3]),
+    gooty_file("station,date,backup,main", [0, 1, 3, 2]),
+  )
+  roll = "farm,station,area_ha,paid\nF2,{each("Gooty", "Kadiri")},1.5,\n"
+  with_tool(() => {
+    outcome = run_roll(roll, kadiri() + gooty)
+    expect_refused(outcome, "readings: line 73: the headers differ", "rain.csv")
+  })
+}
+
+test "a second header with the same columns is skipped" with scenarios {
+  titles = each("station,date,main_mm,backup_mm", "\u{feff}Station, Date ,MAIN_MM,backup_mm")
+  with_tool(() => {
+    readings = kadiri() + gooty_file(titles, [0, 1, 2, 3])
+    expect run_roll("farm,station,area_ha,paid\nF2,Gooty,1.5,\n", readings) == CommandResult {
+      stdout: header + paid_in_full("F2,Gooty,1.5", "24281.25"),
+      stderr: "1 farm, Rs 24,281.25 to pay now\n",
+    }
+
+    alone = run_command("policy rain.csv --area 1.5")
+    expect alone.exit_code == 1 and alone.stderr.starts_with("monsoon: readings: line 73: ")
+  })
+}
