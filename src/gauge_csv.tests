@@ -277,3 +277,41 @@ test "each line of readings is read just as it would be alone" (
 
   expect parse_readings("{header}\n{body}") == readings
 }
+
+type HeaderStyle = plain | capitals | spaced | quoted
+
+// How a monitor saves a file: its columns are the usual ones and a note, with two of them swapped.
+type Place = Int where 0 <= it <= 4
+data Layout { swapped: (Place, Place), style: HeaderStyle, has_byte_order_mark: Bool }
+
+fn Layout.line(self, take cells: List<Text>) -> Text {
+  cells.swap(@swapped.0, @swapped.1)
+  "{cells.join(",")}\n"
+}
+
+const titles: List<Text> = ["station", "date", "main_mm", "backup_mm", "note"]
+
+fn Layout.file(self, station: Str) -> Text {
+  header = @line(titles.map(title => match @style {
+    :plain => "{title}"
+    :capitals => title.upper_ascii()
+    :spaced => " {title}\t"
+    :quoted => "\"{title}\""
+  }))
+
+  mark = if @has_byte_order_mark { "\u{feff}" } else { "" }
+  mark + header + @line([station, "2026-06-01", "1", "2", "3"])
+}
+
+test "joined files give each station its own gauges, or are refused at the join" (
+  first: Layout,
+  second: Layout,
+) {
+  joined = first.file("A") + second.file("B")
+  if first.line(titles) == second.line(titles) {
+    own = Station.readable(rows("2026-06-01,1,2"))
+    expect parse_stations(joined) == Map.of_pairs([(name_key("A"), own), (name_key("B"), own)])
+  } else {
+    expect parse_stations(joined) fails ReadingsError { line: 3, .. }
+  }
+}
