@@ -63,6 +63,9 @@ None.
   differ only hold their station.
 - A line break is a line feed or a carriage return. One in quotes is refused even in a row that's
   otherwise blank, and a quote that's still open at a line's end is reported as a line break.
+- A later header in the readings may have more or fewer other columns than the first, but the rows
+  below it may not.
+- A byte-order mark before a quote is dropped at the start of any line.
 - Rows and columns may be in any order, and other columns are ignored.
 - A row whose cells are all blank is skipped, in a roll and in readings, however many cells it has,
   and even above the header. It still counts in line numbers.

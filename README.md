@@ -47,6 +47,11 @@ The roll is CSV with the columns `farm`, `station`, `area_ha` and `paid`, which 
 paid this season, or blank for 0. The readings then need a `station` column, and each station is
 settled from its own rows. Names match regardless of surrounding spaces and of the capitals A to Z.
 
+Stations' files may be joined end to end. A later row is a header if any cell reads `main_mm`, or its
+date reads `date`. It's skipped if it has `station`, `date`, `main_mm` and `backup_mm` just where the
+first header does, and otherwise it refuses the run. Capitals, surrounding spaces and a byte-order
+mark don't matter. `--area` refuses any second header.
+
 The output is a register, with a row for each farm in the roll's order:
 
     farm,station,area_ha,status,payout,assured,paid_before,pay_now,paid,overpaid

@@ -18,6 +18,7 @@ pub type Reason =
   | not_csv(csv.ErrorKind)
   | no_column(Column)
   | joined_rows  // A cell has a line break, as it does when ditto marks join rows.
+  | headers_differ
   | blank_station
   | bad_date
   | bad_number(Column)
@@ -31,6 +32,7 @@ ReadingsError is Shown {
       :not_csv(kind) => "{kind.message()}"
       :no_column(column) => "there is no column named {column.name}"
       :joined_rows => "a row must be one line, so remove line breaks and ditto marks"
+      :headers_differ => "the headers differ, so give these rows the same columns as the first ones"
       :blank_station => "station can't be blank"
       :bad_date => "date must be a day of the calendar, written as YYYY-MM-DD"
       :bad_number(column) => "{column.name} must be a number with at most two decimal places, or NA"
@@ -73,7 +75,16 @@ fn for_each_row(text: Str, columns: [Column], read_row: fn(Sheet) fails Readings
       if not sheet.has_column(column.name) { fail refusal(sheet, :no_column(column)) }
     }
 
-    while sheet.next() { read_row(sheet) }
+    while sheet.next_filled() {
+      if columns.has(:station) and is_header(sheet) {
+        // The rows below it are read by the first header, so another order could swap their gauges.
+        if columns.all(column => sheet.repeats_title(column.name)) { continue }
+        fail refusal(sheet, :headers_differ)
+      }
+
+      sheet.check_cell_count()
+      read_row(sheet)
+    }
   } catch SheetError(e) {
     fail ReadingsError {
       line: e.line,
@@ -83,6 +94,11 @@ fn for_each_row(text: Str, columns: [Column], read_row: fn(Sheet) fails Readings
       },
     }
   }
+}
+
+// Stations' files may be joined end to end, each with its own header.
+fn is_header(sheet: Sheet) -> Bool {
+  sheet.has_title(Column.main_mm.name) or sheet.repeats_title(Column.date.name)
 }
 
 fn add_row(edit readings: Readings, sheet: Sheet) {

@@ -315,3 +315,20 @@ test "joined files give each station its own gauges, or are refused at the join"
     expect parse_stations(joined) fails ReadingsError { line: 3, .. }
   }
 }
+
+test "a later header is judged by its four columns, however many cells it has" {
+  start = "station,date,main_mm,backup_mm,note\nA,2026-06-01,1,2,\n"
+  for others in ["", ",remark", ",note,observer"] {
+    expect parse_stations("{start}station,date,main_mm,backup_mm{others}") == parse_stations(start)
+  }
+
+  for header in ["date,main_mm,backup_mm", "station,date,main_mm", ",Date,,,", "main_mm"] {
+    expect parse_stations(start + header) fails ReadingsError { line: 3, reason: :headers_differ }
+  }
+}
+
+test "main_mm in an ignored column makes a header only in a file for many stations" {
+  text = "station,date,main_mm,backup_mm,note\nA,2026-06-01,1,2,Main_mm\u{a0}"
+  expect parse_stations(text) fails ReadingsError { line: 2, reason: :headers_differ }
+  expect parse_readings(text) == rows("2026-06-01,1,2")
+}

@@ -1,5 +1,6 @@
 // Reads a CSV file by its column names, as a spreadsheet saves it.
 import csv
+import unicode
 
 // A row ends with its line. CSV takes all that's between two quotes for one cell, so ditto marks on
 // different lines would otherwise join their rows, and silently lose one.
@@ -29,11 +30,16 @@ pub fn Sheet.new(text: Str) -> Sheet {
 // Moves to the next row that isn't blank, or returns false if there is none.
 pub fn Sheet.next(edit self) -> Bool {
   has_row = @next_filled()
-  if has_row and @cells().size != @names.size { fail @refusal(:not_csv(:wrong_cell_count)) }
+  if has_row { @check_cell_count() }
   has_row
 }
 
-fn Sheet.next_filled(edit self) -> Bool {
+pub fn Sheet.check_cell_count(self) {
+  if @cells().size != @names.size { fail @refusal(:not_csv(:wrong_cell_count)) }
+}
+
+// Like `next`, but the row may have any number of cells.
+pub fn Sheet.next_filled(edit self) -> Bool {
   while not @rest.is_empty() {
     if @read_line() and not @cells().all(cell => cell.is_blank()) { return true }
   }
@@ -45,7 +51,10 @@ fn Sheet.next_filled(edit self) -> Bool {
 fn Sheet.read_line(edit self) -> Bool {
   written = if @rest.find('\n') is some(end) { @rest[..end + 1] } else { @rest }
   @rest = @rest[written.size..]
-  var outcome = @reader.add_line(written)
+
+  // Where files were joined, a byte-order mark may come before a header's opening quote.
+  line = if written.starts_with("\u{feff}\"") { written.trim_prefix("\u{feff}") } else { written }
+  var outcome = @reader.add_line(line)
   if @reader.is_mid_row() {
     if has_line_break(written) { fail @refusal(:line_break) }
     outcome = @reader.end()
@@ -73,6 +82,18 @@ fn Sheet.refusal(self, reason: SheetReason) -> SheetError { SheetError { line: @
 
 pub fn Sheet.has_column(self, name: Str) -> Bool { @names.has(name) }
 
+// Whether any cell of the current row reads as this column's name.
+pub fn Sheet.has_title(self, name: Str) -> Bool { @cells().any(cell => is_title(cell, name)) }
+
+// Whether the current row has this column's name just where the header does.
+pub fn Sheet.repeats_title(self, name: Str) -> Bool {
+  @cells().get(@position_of(name)) is some(cell) and is_title(cell, name)
+}
+
+fn is_title(cell: Str, name: Str) -> Bool {
+  unicode.trim_where(cell, c => c.is_space() or c == '\u{feff}').equals_no_case_ascii(name)
+}
+
 // The line that the current row is on. In a file with no rows, the header is missing from line 1.
 pub fn Sheet.line(self) -> Size { max(@reader.line, 1) }
 
@@ -80,6 +101,8 @@ pub fn Sheet.line(self) -> Size { max(@reader.line, 1) }
 fn Sheet.cells(self) -> [Text] { @reader.row }
 
 // One cell of the current row, trimmed.
-pub fn Sheet.cell(self, name: Str) -> Str {
-  @reader.row[@names.find(name) else panic("the header was checked for this column")].trim()
+pub fn Sheet.cell(self, name: Str) -> Str { @cells()[@position_of(name)].trim() }
+
+fn Sheet.position_of(self, name: Str) -> Size {
+  @names.find(name) else panic("the header was checked for this column")
 }
