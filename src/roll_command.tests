@@ -381,3 +381,35 @@ test "a second header with the same columns is skipped" with scenarios {
     expect alone.exit_code == 1 and alone.stderr.starts_with("monsoon: readings: line 73: ")
   })
 }
+
+fn roll_of(names: [Str]) -> Text {
+  "farm,station,area_ha,paid\n{names.map(name => "{name},Kadiri,1,\n").join("")}"
+}
+
+test "a farm can't be listed again with other spaces, or unseen ones" with scenarios {
+  (name, again) = each(("Rao K", "Rao\u{a0}K"), ("Rao K", "Rao  K"), ("F1", "F1\u{200b}"))
+  with_tool(() => {
+    outcome = run_roll(roll_of([name, again]), kadiri())
+    expect_refused(outcome, "roll: line 3: this farm is already on line 2", "farms.csv")
+  })
+}
+
+test "a zero-width space is no name, but a space between words counts" with scenarios {
+  with_tool(() => {
+    outcome = run_roll(roll_of(["\u{200b}"]), kadiri())
+    expect_refused(outcome, "roll: line 2: farm can't be blank", "farms.csv")
+    expect run_roll(roll_of(["Rao K", "RaoK"]), kadiri()).stdout
+      == header
+        + paid_in_full("Rao K,Kadiri,1", "16187.50")
+        + paid_in_full("RaoK,Kadiri,1", "16187.50")
+  })
+}
+
+test "a station is found despite a no-break space, which its farm's row keeps" with scenarios {
+  farm = "F1,Kadiri\u{a0}East,1"
+  with_tool(() => {
+    readings = rain_file(mended_rows("Kadiri East"))
+    expect run_roll("farm,station,area_ha,paid\n{farm},\n", readings).stdout
+      == header + paid_in_full(farm, "16187.50")
+  })
+}
