@@ -34,7 +34,7 @@ fn up_to(edit rng: Rng, most: Int) -> Int {
   }
 }
 
-fn one_of<T: Copy>(edit rng: Rng, items: [T]) -> T {
+pub fn one_of<T: Copy>(edit rng: Rng, items: [T]) -> T {
   rng.choice(items) else panic("there is something to choose from")
 }
 
