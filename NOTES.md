@@ -73,7 +73,7 @@ None.
   in the sowing window, up to and including the sowing date. It's paid that with any top-up, less
   what it has had, however little is left.
 - Only a final statement shows an overpayment, which is never set against another farm.
-- Names of farms and stations match regardless of surrounding spaces and of the capitals A to Z.
+- The joiners U+200C and U+200D count in a name, but a name that has nothing else is blank.
 - A held station is reported with its first fault, and spelled as on that line. One with no rows is
   spelled as for its first farm. They're reported in the roll's order.
 - A roll is also refused for a row with too few or too many cells, or a column name that's used twice.

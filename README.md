@@ -45,7 +45,12 @@ In a statement and its JSON, `top_up` is the sum that was added, or 0, and `payo
 
 The roll is CSV with the columns `farm`, `station`, `area_ha` and `paid`, which is the rupees already
 paid this season, or blank for 0. The readings then need a `station` column, and each station is
-settled from its own rows. Names match regardless of surrounding spaces and of the capitals A to Z.
+settled from its own rows.
+
+When names of farms or stations are matched, U+200B, U+2060 and U+FEFF are ignored, and then any run of
+white space counts as one space. Surrounding spaces and the capitals A to Z don't matter, and a name
+with nothing left is blank. **Other look-alikes are different names,** such as a Latin and a Cyrillic
+`a`, or `é` as one character and as two. A farm that's listed both ways is paid twice.
 
 Stations' files may be joined end to end. A later row is a header if any cell reads `main_mm`, or its
 date reads `date`. It's skipped if it has `station`, `date`, `main_mm` and `backup_mm` just where the

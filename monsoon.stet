@@ -30,7 +30,7 @@ pub fn parse_readings(text: Str) -> Readings fails ReadingsError { gauge_csv.par
 // Reads CSV with those columns and station. A bad date or reading makes only its station faulty.
 pub fn parse_stations(text: Str) -> Stations fails ReadingsError { gauge_csv.parse_stations(text) }
 
-// The key that a station has in Stations, whatever its capitals and surrounding spaces.
+// The key that a station has in Stations, whatever its capitals and spacing.
 pub fn name_key(name: Str) -> NameKey { names.name_key(name) }
 
 // Reads CSV with the columns farm, station, area_ha and paid.
