@@ -287,3 +287,55 @@ test "ditto marks or a remark on two lines refuse the readings" with scenarios {
     }
   })
 }
+
+fn read_back(saved: Str) -> Text { describe(json.decode_strict<Statement>(saved)) }
+
+test "a backup reading that put off sowing is named" with scenarios {
+  rows = mended_rows().replace("06-15,24,24.5", "06-15,NA,10")
+    + june(81).through(june(95)).map(date => "{date},0,0\n").join("")
+  with_tool(() => {
+    text = printed_for(rows)
+    expect text.ends_with("\nPayout for 1.5 ha: Rs 15,300.00\n")
+    expect text.lines()[3..6] == [
+      "No sowing rain was measured by 2026-06-30, so the phases start the next day",
+      "  Backup gauge: 2026-06-15",
+      "",
+    ]
+
+    saved = printed_for(rows, "--json")
+    expect saved.contains(`"sowing":{"date":"2026-06-30","backup":["2026-06-15"],`)
+    expect read_back(saved) == text
+  })
+}
+
+test "the backup's days up to sowing are named before the missing ones" with scenarios {
+  var rows = mended_rows().replace("06-10,0,0", "06-10,,")
+  for start in ["06-11,3,", "06-12,0,", "06-15,24,", "06-16,14,"] {
+    rows = rows.replace(start, "{start.cut(',').0},,")
+  }
+
+  with_tool(() => {
+    text = printed_for(rows)
+    expect text.ends_with("\nProvisional payout for 1.5 ha: Rs 24,281.25 (1 day has no reading)\n")
+    expect text.lines()[3..9] == [
+      "Sowing rain of 45 mm, 2026-06-13 to 2026-06-15",
+      "  Backup gauge: 2026-06-11 to 2026-06-12, 2026-06-15",
+      "  Sowing may have been earlier. No reading: 2026-06-10",
+      "",
+      "Establishment, 2026-06-16 to 2026-07-05                        Rs per ha",
+      "  Backup gauge: 2026-06-16",
+    ]
+
+    expect printed_for(rows, "--json").contains(`"backup":["2026-06-11","2026-06-12","2026-06-15"]`)
+    expect printed_for(gauge_rows, "--json").contains(`"backup":[]`)
+  })
+}
+
+// The command wrote these for the season above, before a sowing had `backup`.
+const before_backup_json: Str = embed "../test/data/statement_before_backup.json"
+const before_backup_text: Str = embed "../test/data/statement_before_backup.txt"
+
+test "a statement that was saved without `backup` prints as it did, even if it's saved again" {
+  expect read_back(before_backup_json) == before_backup_text
+  expect json.encode(json.decode_strict<Statement>(before_backup_json)) == before_backup_json.trim()
+}
