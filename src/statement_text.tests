@@ -214,3 +214,16 @@ test "a statement reads as final just when no late reading could change it" (see
   expect text.contains("\nPayout for ")
     == (describe(settle(sample.terms, late, sample.area)) == text)
 }
+
+test "the text names every day of the season that the backup supplied, once" (seed: u32) {
+  sample = samples.draw(seed)
+  statement = settle(sample.terms, sample.readings, sample.area)
+  last = statement.sowing.date.plus_days(sample.terms.phases.sum(phase => Int(phase.days)))
+    else panic("tests stay near 2026")
+  supplied = sample.terms.sowing.opens.through(last)
+    .filter(date => gauges.rain_on(sample.readings, date, sample.terms.max_daily_mm) is :backup(_))
+
+  text = describe(each(statement, json.decode_strict<Statement>(json.encode(statement))))
+  listings = text.lines().filter(line => line.starts_with("  Backup gauge: "))
+  expect listings.flat_map(line => read_line(line).dates) == supplied
+}
