@@ -21,6 +21,8 @@ None.
 12. A farm's payout in the register is the one on its own statement.
 13. Each line below an accepted roll's header is a blank row or one farm, and the register is
     accepted as the next roll.
+14. A new statement names every day that the backup supplied, from the window's opening to the last
+    phase's end.
 
 ## Other rules
 - A day that the backup gauge supplies isn't missing. A corrected reading, or a late main one, may
@@ -48,6 +50,7 @@ None.
   unless it rounds to 0.00.
 - A top-up belongs to the season, so it counts toward no phase's cap and cites no days of its own.
 - A saved statement keeps its farm's minimum. One that was saved without a minimum has none.
+- A statement that was saved without its sowing's `backup` is saved again without it.
 - Days after the file's last row are missing days, so a statement made before the season ends, or
   from last year's file, lists them and is provisional.
 - A saved statement's `provisional` is worked out again when it's read, whatever the file says.

@@ -8,9 +8,9 @@ shortfall, dry spells and downpours, applies the caps, and cites the days behind
     tmp/main examples/groundnut.json examples/readings.csv --area 1.5
 
 That prints [this statement](examples/statement.txt) for 1.5 hectares. Add `--json` to get it as
-data, with every day's reading. The exit code is 1 for an invalid policy or readings, 2 for a bad
-option or an unreadable file, and 3 if the statement couldn't be written. To settle many farms at
-once, give [a roll](#a-roll-of-farms) in place of the area.
+data, with the reading for each day of the sowing rain and the phases. The exit code is 1 for an
+invalid policy or readings, 2 for a bad option or an unreadable file, and 3 if the statement couldn't
+be written. To settle many farms at once, give [a roll](#a-roll-of-farms) in place of the area.
 
 ## Provisional and final payouts
 
@@ -24,6 +24,11 @@ That payout may go up or down once the readings are supplied. Until then, a miss
 toward sowing or a downpour. The exit code is 0 either way, so a program should read `provisional`
 in the JSON, or call `is_provisional(statement)`. A statement that's read back from JSON is judged
 by its days, so that also works for one that was saved without `provisional`.
+
+A late main reading for a day that the backup supplied can change even a final payout, so a statement
+names those days on its "Backup gauge" lines. The one under sowing covers the window up to and
+including the sowing date, and the JSON has those dates as `sowing.backup`. A statement that was saved
+without that list reads back with none, and its line covers only the days of its sowing rain.
 
 ## A minimum payout
 

@@ -101,3 +101,7 @@ pub fn missing_dates(days: [Day]) -> List<Date> {
 
   days.filter(day => day.rain is :missing).map(day => day.date)
 }
+
+pub fn backup_dates(days: [Day]) -> List<Date> {
+  days.filter(day => day.rain is :backup(_)).map(day => day.date)
+}

@@ -48,15 +48,18 @@ fn price(scale: [Band], rain: Int) -> Rupees {
 
 fn model_sowing(terms: Policy, readings: Readings) -> Sowing {
   rule = terms.sowing
-  var seen = List<Day>(), missing = List<Date>()
+  var seen = List<Day>(), backup = List<Date>(), missing = List<Date>()
   for date in rule.opens.through(rule.closes) {
     seen.push(model_day(terms, readings, date))
+    if seen[seen.size - 1].rain is :backup(_) { backup.push(date) }
     missing = seen.filter(day => depth(day) is none).map(day => day.date)
     recent = seen.last_items(rule.within_days)
-    if total(recent) >= rule.rain_mm.units { return Sowing { date, rain: copy recent, missing } }
+    if total(recent) >= rule.rain_mm.units {
+      return Sowing { date, rain: copy recent, backup, missing }
+    }
   }
 
-  Sowing { date: rule.closes, rain: none, missing }
+  Sowing { date: rule.closes, rain: none, backup, missing }
 }
 
 fn model_shortfall(cover: ShortfallCover, days: [Day], dry_below: Mm) -> Shortfall {
@@ -292,6 +295,7 @@ test "a season with any scales matches the model" (seed: u32) { expect_match(sam
 type Case =
   | no_sowing_rain
   | sowing_on_backup
+  | no_sowing_rain_on_backup
   | sowing_after_gap
   | no_shortfall_cover
   | shortfall_with_credit
@@ -313,6 +317,7 @@ fn Case.is_in(self, statement: Statement) -> Bool {
     :no_sowing_rain => statement.sowing.rain is none
     :sowing_on_backup =>
       statement.sowing.rain is some(days) and days.any(day => day.rain is :backup(_))
+    :no_sowing_rain_on_backup => statement.sowing.rain is none and statement.sowing.backup != []
     :sowing_after_gap =>
       statement.sowing.rain is not none and not statement.sowing.missing.is_empty()
     :no_shortfall_cover => statement.phases.any(phase => phase.shortfall is none)

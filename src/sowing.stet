@@ -21,6 +21,9 @@ pub data Sowing {
   date: Date,
   // The days that made up the sowing rain. It's none if the window closed without any.
   rain: Period?,
+  // Days up to and including `date` that the backup gauge supplied, where a late main reading may
+  // move the sowing. It's none in older saved statements, which have only the days of `rain`.
+  backup: List<Date>? = none,
   // Days up to and including `date` with no reading. Sowing rain may have come on them.
   missing: List<Date>,
 }
@@ -77,6 +80,7 @@ pub fn SowingRule.find(self, window: [Day]) -> Sowing {
   Sowing {
     date: window[sown].date,
     rain: met.map(at => copy @days_up_to(window, at)),
+    backup: gauges.backup_dates(window[..sown + 1]),
     missing: gauges.missing_dates(window[..sown + 1]),
   }
 }

@@ -4,17 +4,19 @@ const rule = SowingRule { opens: june(1), closes: june(6), rain_mm: 30, within_d
 
 test "sowing is on the first day that enough rain has added up" {
   window = days_of([0, 10, 0, 20, 50, 0])
-  expect rule.find(window) == Sowing { date: june(4), rain: copy window[1..4], missing: [] }
+  expect rule.find(window)
+    == Sowing { date: june(4), rain: copy window[1..4], backup: [], missing: [] }
 }
 
 test "one storm on the opening day is enough" {
   window = days_of([30, 0, 0, 0, 0, 0])
-  expect rule.find(window) == Sowing { date: june(1), rain: copy window[..1], missing: [] }
+  expect rule.find(window)
+    == Sowing { date: june(1), rain: copy window[..1], backup: [], missing: [] }
 }
 
 test "rain that is too spread out leaves sowing to the window's last day" {
   expect rule.find(days_of([10, 10, 9.99, 10, 10, 0]))
-    == Sowing { date: june(6), rain: none, missing: [] }
+    == Sowing { date: june(6), rain: none, backup: [], missing: [] }
 }
 
 test "missing days are named if sowing rain could have come on them" {

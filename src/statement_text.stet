@@ -1,7 +1,7 @@
 // Writes a statement for a person to read.
 import printf
 import time { Date }
-import ./gauges { Day, measured_rain, missing_dates }
+import ./gauges { Day, backup_dates, measured_rain, missing_dates }
 import ./phases { PhaseStatement }
 import ./season { Statement }
 import ./shortfall { Shortfall }
@@ -38,10 +38,11 @@ pub fn describe(statement: Statement) -> Text {
 fn describe_sowing(sown: Sowing) -> Text {
   if sown.rain is some(days) {
     "Sowing rain of {mm(measured_rain(days))}, {period(days)}\n"
-      + note("Backup gauge", backup_dates(days))
+      + note("Backup gauge", sown.backup else backup_dates(days))
       + note("Sowing may have been earlier. No reading", sown.missing)
   } else {
     "No sowing rain was measured by {sown.date}, so the phases start the next day\n"
+      + note("Backup gauge", sown.backup else [])
       + note("Sowing rain may have been missed. No reading", sown.missing)
   }
 }
@@ -81,10 +82,6 @@ fn describe_shortfall(short: Shortfall, days: [Day]) -> Text {
   }
 
   out + "\n"
-}
-
-fn backup_dates(days: [Day]) -> List<Date> {
-  days.filter(day => day.rain is :backup(_)).map(day => day.date)
 }
 
 fn row(label: Str, amount: Str) -> Text { "{label.pad_end(60)} {amount.pad_start(11)}\n" }

@@ -87,14 +87,16 @@ fn total_lines(words: Str, due: Rupees, paid: Rupees) -> List<Line> {
 }
 
 fn sowing_lines(sown: Sowing) -> List<Line> {
+  backup = listing("Backup gauge:", sown.backup else panic("a new statement has the list"))
   var lines = List<Line>()
   if sown.rain is some(days) {
     lines.push(Line { words: "Sowing rain of mm", numbers: [rain_of(days)], dates: dates_of(days) })
-    lines += backup_listing(days)
+    lines += backup
     lines += listing("Sowing may have been earlier. No reading:", sown.missing)
   } else {
     words = "No sowing rain was measured by so the phases start the next day"
     lines.push(Line { words, dates: [sown.date] })
+    lines += backup
     lines += listing("Sowing rain may have been missed. No reading:", sown.missing)
   }
 
