@@ -1,5 +1,5 @@
 #!/bin/sh
-# Gets the statements of a state's roll from another project, which has to take under 10 seconds.
+# From another project, does all that a caller can with a state's roll, in under 10 seconds.
 set -e
 library=$(cd "$(dirname "$0")/.." && pwd)
 work=$(mktemp -d)
@@ -48,17 +48,27 @@ fn print_totals(stations: Stations, farms: Roll) {
   }
 
   Console.print("Rs {total.text().with_commas()} in statements, and {held} farms held")
+
+  settled = monsoon.settle_roll(terms, stations, farms)
+  if monsoon.parse_roll(monsoon.register_csv(settled)).size != farms.size { panic("a row is lost") }
+  if monsoon.register_json(settled).count(`"held"`) != held { panic("the same farms are held") }
+  Console.print(monsoon.describe_total(settled))
 }
 
 fn main() {
   print_totals(stations_with_rows(1000), farms_around(1000))
   print_totals(stations_with_rows(999), farms_around(1000))
+  print_totals(stations_with_rows(1000), farms_around(200_000))
 }
 END
 
 cat > expected.txt <<'END'
 Rs 4,856,250,000.00 in statements, and 0 farms held
+200,000 farms, Rs 1,256,250,000.00 to pay now
 Rs 4,851,393,750.00 in statements, and 200 farms held
+200,000 farms, Rs 1,254,993,750.00 to pay now
+Rs 24,281,250.00 in statements, and 199000 farms held
+200,000 farms, Rs 6,281,250.00 to pay now
 END
 
 stet build
