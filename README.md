@@ -117,9 +117,30 @@ fn register_for(terms: Policy, readings_csv: Str, roll_csv: Str) -> Text {
 }
 ```
 
-There are also `register_json`, `describe_total` and `farm_statement`. In code, a `Roll` is a list of
-`Farm`s, and a station is added by `stations[name_key("Kadiri")] = :readable(readings)`. A farm's name
-and station can't have a line break.
+To get every farm's statement, or why it's held, call `settle_farm` on each farm of the roll. That takes
+about a second for 200,000 farms.
+
+```stet
+import insurer/monsoon { Policy, Roll, Stations, describe, settle_farm }
+
+fn print_statements(terms: Policy, stations: Stations, farms: Roll) {
+  for farm in farms {
+    statement = settle_farm(terms, stations, farm) catch hold {
+      Console.print("{farm.name}: {hold}")
+      continue
+    }
+
+    Console.print("{farm.name}: {describe(statement)}")
+  }
+}
+```
+
+`farm_statement` gives the same for a farm's name, as `--farm` does. It searches the roll each time, so
+it's far too slow for all of a large one.
+
+There are also `register_json` and `describe_total`. In code, a `Roll` is a list of `Farm`s, and a
+station is added by `stations[name_key("Kadiri")] = :readable(readings)`. A farm's name and station
+can't have a line break.
 
 ## Readings
 

@@ -75,7 +75,12 @@ pub fn settle_roll(terms: Policy, stations: Stations, farms: Roll) -> Register {
   register.settle_roll(terms, stations, farms)
 }
 
-// The statement behind one farm's row, which is what `settle` gives for its station and area.
+// The statement behind a farm's row, which is what `settle` gives for its station and area.
+pub fn settle_farm(terms: Policy, stations: Stations, farm: Farm) -> Statement fails Hold {
+  register.settle_farm(terms, stations, farm)
+}
+
+// The same, for the farm with this name. It searches the roll, so for many farms use `settle_farm`.
 pub fn farm_statement(terms: Policy, stations: Stations, farms: Roll, name: Str) -> Statement
     fails NoStatement {
   register.farm_statement(terms, stations, farms, name)

@@ -95,13 +95,19 @@ NoStatement is Shown {
   }
 }
 
-// The statement behind one farm's row.
-pub fn farm_statement(terms: Policy, stations: Stations, farms: Roll, name: Str) -> Statement {
-  key = name_key(name)
-  farm =
-    farms.first_where(listed => name_key(listed.name) == key) else fail NoStatement.unknown_farm
+// The statement behind a farm's row.
+pub fn settle_farm(terms: Policy, stations: Stations, farm: Farm) -> Statement {
   statement_at(terms, stations, name_key(farm.station), farm.area_ha)
-    else fail NoStatement.held(hold_on(stations, farm))
+    else fail hold_on(stations, farm)
+}
+
+pub fn farm_statement(terms: Policy, stations: Stations, farms: Roll, name: Str) -> Statement {
+  // Only one farm can match, and it's much quicker to find if it's spelled as on the roll.
+  key = name_key(name)
+  at = farms.find_where(listed => listed.name == name)
+    else farms.find_where(listed => name_key(listed.name) == key)
+    else fail NoStatement.unknown_farm
+  settle_farm(terms, stations, farms[at]) catch hold { fail NoStatement.held(hold) }
 }
 
 // It's none if the station is held.

@@ -85,13 +85,15 @@ test "each farm is settled as it would be alone" (seed: u32, places: List<Place>
   settled = settle_roll(sample.terms, stations, farms)
   expect settled == Register { farms: expected, held: holds }
   expect settled.paise_to_pay() == expected.sum(entry => entry.pay_now.units)
-  for entry in settled.farms {
+  for at, entry in settled.farms {
     statement = farm_statement(sample.terms, stations, farms, entry.farm) catch e {
       expect entry.status is :held and e is :held(_)
+      expect settle_farm(sample.terms, stations, farms[at]) fails Hold { .. }
       continue
     }
 
     expect entry.payout == statement.payout and entry.assured == statement.assured()
+    expect settle_farm(sample.terms, stations, farms[at]) == statement
   }
 }
 

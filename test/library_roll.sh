@@ -36,7 +36,7 @@ fn print_totals(stations: Stations, farms: Roll) {
   example = monsoon.settle(terms, monsoon.parse_readings(readings_csv), 1.5)
   var total: Rupees = 0, held = 0
   for farm in farms {
-    statement = monsoon.farm_statement(terms, stations, farms, farm.name) catch hold {
+    statement = monsoon.settle_farm(terms, stations, farm) catch hold {
       why = "station {farm.station} is held: readings: there are no rows for it"
       if "{hold}" != why { panic("a farm is held for its own station") }
       held += 1
