@@ -201,7 +201,7 @@ this is true of its statement:
   the backup has a valid reading, and is missing exactly when neither has.
 - **Sowing.** It's on the first day of the window that the measured rain was enough, and cites that
   rain. Failing that, it's on the day the window closes. It names the window's missing days up to
-  and including that date, and no others.
+  and including that date, and no others. The same goes for the days that the backup supplied.
 - **Phases.** Each has the policy's length. They follow one another from the day after sowing, and
   no date is in two of them.
 - **Shortfalls.** Each pays what its table gives for the need, less the measured rain and the credit
@@ -233,6 +233,8 @@ These are proved too:
 - If a dry day's readings are lost from both gauges, its phase's shortfall shrinks, if it had one, and
   pays no more. If only the main one is lost, the backup's counts, and the shortfall may grow.
 - More measured rain on a phase's days never earns less for its downpours.
+- `settle_farm` fails exactly when the farm's station is faulty or has no rows. Otherwise it gives
+  what `settle` does for that station's readings and the farm's area.
 - `describe` never panics, even on a statement that was read back from JSON.
 
 And so are these, of a register that `settle_roll` returns:

@@ -103,5 +103,13 @@ pub fn missing_dates(days: [Day]) -> List<Date> {
 }
 
 pub fn backup_dates(days: [Day]) -> List<Date> {
+  claim every day in days {
+    if day.rain is :backup(_) { result.has(day.date) }
+  }
+
+  claim every date in result {
+    any day in days { day.date == date and day.rain is :backup(_) }
+  }
+
   days.filter(day => day.rain is :backup(_)).map(day => day.date)
 }

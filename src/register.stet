@@ -97,6 +97,12 @@ NoStatement is Shown {
 
 // The statement behind a farm's row.
 pub fn settle_farm(terms: Policy, stations: Stations, farm: Farm) -> Statement {
+  claim if readings_at(stations, name_key(farm.station)) is some(readings) {
+    succeeds and result == settle(terms, readings, farm.area_ha)
+  } else {
+    fails
+  }
+
   statement_at(terms, stations, name_key(farm.station), farm.area_ha)
     else fail hold_on(stations, farm)
 }

@@ -188,6 +188,19 @@ pub fn settle(terms: Policy, readings: Readings, area: Area) -> Statement {
     }
   }
 
+  // Nor does the backup gauge decide one unseen: the statement names just the days that it
+  // supplied.
+  claim result.sowing.backup is some(named) and every date in named {
+    opens <= date.day_number() <= result.sowing.date.day_number()
+      and rain_on(readings, date, terms.max_daily_mm) is :backup(_)
+  }
+
+  claim every day in days_from(readings, opens, closes - opens + 1, terms.max_daily_mm) {
+    if day.rain is :backup(_) and day.date.day_number() <= result.sowing.date.day_number() {
+      result.sowing.backup is some(named) and named.has(day.date)
+    }
+  }
+
   // The phases have the policy's lengths, and follow one another from the day after sowing.
   claim follow_on(result.phases, terms.phases, result.sowing.date.day_number() + 1)
 

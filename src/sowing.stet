@@ -57,7 +57,7 @@ fn SowingRule.first_day_met(self, window: [Day]) -> Size? {
 }
 
 // Sowing is on the first day that the measured rain was enough, and cites that rain. Failing that,
-// it's on the window's last day. Either way it names the missing days up to then.
+// it's on the window's last day. Either way it names the missing and the backup's days up to then.
 pub spec fn SowingRule.gives(self, sown: Sowing, window: [Day]) -> Bool {
   any at in 0..window.size {
     sown.date == window[at].date
@@ -68,6 +68,7 @@ pub spec fn SowingRule.gives(self, sown: Sowing, window: [Day]) -> Bool {
         not @is_met(window, at) and at == window.size - 1
       })
       and gauges.lists_gaps(sown.missing, window[..at + 1])
+      and sown.backup == gauges.backup_dates(window[..at + 1])
   }
 }
 
