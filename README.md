@@ -258,8 +258,7 @@ And so are these, of a register that `settle_roll` returns:
   are outside them, and so is running out of memory.
 - Those about a roll start from a `Roll` and `Stations`, and end at the `Register`'s rows. That
   every farm in the file reaches the `Roll`, and that its station's name finds the right readings, is
-  only tested. [REVIEWS.md](REVIEWS.md) has files that were misread. Nor do the proofs rule out a panic
-  in `settle_roll`.
+  only tested. Nor do the proofs rule out a panic in `settle_roll` or `settle_farm`.
 - They show that the rules above are followed. Where the spec is silent, those rules are the choices
   in NOTES.md. For one, a missing day adds no rain toward sowing or a downpour, so there it pays
   just as a day of 0 mm would, though the statement names it.
@@ -272,25 +271,29 @@ And so are these, of a register that `settle_roll` returns:
 A policy's and an area's limits, such as that a scale rises, that its rows can be reached and that
 the season ends by the year 9999, are checked as each value is read or built. So is that a
 statement's phases, events and sowing rain each cite 1 to 1,000 days, and that a roll has no blank
-name or repeated farm. Bad input is refused, and a bad value that's built in code panics.
+name, line break or repeated farm. Bad input is refused, and a bad value that's built in code panics.
 The proofs rely on those checks.
 
 ## What's only tested
 
-- Which downpours are cited when several choices pay the same, and that missing dates are listed
-  once each, in order. Whole statements are compared with a separate slow model, on generated
+- Which downpours are cited when several choices pay the same, and that missing and backup dates are
+  listed once each, in order. Whole statements are compared with a separate slow model, on generated
   policies, scales, readings and areas. Their phases last up to 10 days.
 - Reading CSV and JSON, and which inputs are accepted or refused. On generated policies, each term
-  is tried at, and just beyond, the most that the driest or wettest season reaches.
+  is tried at, and just beyond, the most that the driest or wettest season reaches. In generated rolls
+  and readings, each line must be read as it would be alone.
 - Writing the statement, with its top-up line, its last line, its count of missing days and the
   JSON's `provisional`. On generated seasons, the text is read back for each payment and its days, and
-  the command's text and JSON are compared with the library's statement.
-- Reading back a saved statement, with or without `provisional`, `top_up` and `farm_minimum`, and
-  that it keeps its assured amount.
+  the command's text and JSON are compared with the library's statement. The days on its "Backup
+  gauge" lines are compared with the readings.
+- Reading back a saved statement, with or without `provisional`, `top_up`, `farm_minimum` and
+  `sowing.backup`, and that it keeps its assured amount.
 - Reading a roll, matching names, and sorting rows into stations, with their faults. On generated
-  files, each station is compared with a file of its own rows.
+  files, each station is compared with a file of its own rows. Spellings of names, and the headers of
+  joined files, are generated too.
 - Which held stations are reported and why, the total, `--farm`, and writing the register so that it
   reads back as the next roll.
-- That another project can add the library and call it.
+- That another project can add the library and call it, and gets 200,000 farms' statements within
+  10 seconds.
 - The command's exit codes, and that the built program settles a season with every number at its
   limit, and a roll of 200,000 farms around 1,000 stations.
