@@ -119,13 +119,15 @@ fn means_lost(word: Str) -> Bool {
 
 fn reading(sheet: Sheet, column: Column) -> Mm? {
   written = sheet.cell(column.name)
+  if Mm.read(written) is some(depth) { return depth }
+
   word = written.lower_ascii().replace(".", "")
   if word is "nil" | "t" | "tr" | "trace" { return 0 }
   if means_lost(word) { return none }
 
   // Anything else may be a measurement, such as the letter O for 0. It's refused, since skipping it
   // would hand a measured day to the other gauge.
-  Mm.read(written) else fail refusal(sheet, :bad_number(column))
+  fail refusal(sheet, :bad_number(column))
 }
 
 fn refusal(sheet: Sheet, take reason: Reason) -> ReadingsError {

@@ -162,7 +162,7 @@ const lost_words: List<Text> = [
 ]
 
 test "each mark that README.md gives for a lost reading is one" {
-  expect main_cell(each(lost_words + ["N.A.", "--", "***", "?", "."])) is none
+  expect main_cell(each(lost_words + ["N.A.", "--", "***", "?", ".", "-."])) is none
 }
 
 type Printable = u8 where ' ' <= it <= '~'
