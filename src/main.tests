@@ -339,3 +339,29 @@ test "a statement that was saved without `backup` prints as it did, even if it's
   expect read_back(before_backup_json) == before_backup_text
   expect json.encode(json.decode_strict<Statement>(before_backup_json)) == before_backup_json.trim()
 }
+
+test "--area ignores the station, and the last one that's given wins" with scenarios {
+  mended = mended_rows()
+  rows = mended.lines()[1..31].map(row => "Kadiri,{row}\n")
+    + mended.lines()[31..].map(row => "Gooty,{row}\n")
+  with_tool(() => {
+    write_file("rain", "station,date,main_mm,backup_mm\n{rows.join("")}")
+    expect run_command("policy rain --area 1.5 --area 2").stdout
+      .ends_with("\nPayout for 2 ha: Rs 32,375.00\n")
+  })
+}
+
+test "of two downpours that can't be reached, the first one's phase is named" with scenarios {
+  cover = json.parse(groundnut).at("phases").item(2).at("downpour").json()
+  terms = groundnut
+    .replace(`"max_daily_mm": 600`, `"max_daily_mm": 99`)
+    .replace(`"days": 20,`, "\"days\": 20, \"downpour\": {cover},")
+  with_tool(() => {
+    write_file("policy", terms)
+    expect run_command("policy rain --area 1.5") == CommandResult {
+      exit_code: 1,
+      stderr: "monsoon: policy: \"phases[0].downpour\": "
+        + "must have no from_mm above over_days times max_daily_mm\n",
+    }
+  })
+}

@@ -413,3 +413,93 @@ test "a station is found despite a no-break space, which its farm's row keeps" w
       == header + paid_in_full(farm, "16187.50")
   })
 }
+
+const one_farm = "farm,station,area_ha,paid\nF1,Kadiri,1.5,\n"
+
+test "a late main reading can leave a farm overpaid" with scenarios {
+  with_tool(() => {
+    first = run_roll(one_farm, kadiri())
+    expect first.stderr == "1 farm, Rs 24,281.25 to pay now\n"
+    expect run_roll(first.stdout, kadiri().replace("08-09,999.9,", "08-09,40,")).stdout
+      == header + "F1,Kadiri,1.5,final,20456.25,20456.25,24281.25,0.00,24281.25,3825.00\n"
+  })
+}
+
+test "the minimum is for each row of the roll" with scenarios {
+  plots = [1, 2, 3, 4, 5].map(number => "F{number},Kadiri,0.04,\n")
+  with_minimum(() => {
+    expect run_roll(one_farm.replace("1.5", "0.2"), kadiri()).stderr
+      == "1 farm, Rs 3,237.50 to pay now\n"
+    expect run_roll("farm,station,area_ha,paid\n{plots.join("")}", kadiri()).stderr
+      == "5 farms, Rs 5,000.00 to pay now\n"
+  })
+}
+
+test "a register doesn't record its policy, so a lower minimum leaves it overpaid" with scenarios {
+  with_minimum(() => {
+    register = run_roll(one_farm.replace("1.5", "0.05"), kadiri()).stdout
+    expect register == header + paid_in_full("F1,Kadiri,0.05", "1000.00")
+
+    write_file("policy", groundnut.replace(`"sowing"`, `"minimum_payout": 500, "sowing"`))
+    expect run_roll(register, kadiri()).stdout
+      == header + "F1,Kadiri,0.05,final,809.38,809.38,1000.00,0.00,1000.00,190.62\n"
+  })
+}
+
+test "a row under a misspelt station is a missing day, and isn't reported" with scenarios {
+  with_tool(() => {
+    readings = kadiri().replace("Kadiri,2026-06-11", "Kadri,2026-06-11")
+    expect run_roll(one_farm, readings) == CommandResult {
+      stdout: header + "F1,Kadiri,1.5,provisional,24281.25,0.00,0.00,0.00,0.00,0.00\n",
+      stderr: "1 farm, Rs 0.00 to pay now\n",
+    }
+  })
+}
+
+test "a late reading that's added beside its day's row holds the station" with scenarios {
+  readings =
+    rain_without(row => row.starts_with("Gooty")) + "Kadiri,2026-07-30,{each("0", "NA")},\n"
+  with_tool(() => {
+    expect run_roll(one_farm, readings) == CommandResult {
+      exit_code: 4,
+      stdout: header + "F1,Kadiri,1.5,held,,0.00,0.00,0.00,0.00,0.00\n",
+      stderr: "monsoon: station Kadiri is held: "
+        + "readings: line 73: 2026-07-30 already has different readings\n"
+        + "1 farm, Rs 0.00 to pay now\n",
+    }
+  })
+}
+
+test "the policy's fault is reported before the roll's, and that before the readings'"
+    with scenarios {
+  roll = one_farm.replace("1.5", "0")
+  readings = kadiri() + ",2026-08-20,0,0\n"
+  with_tool(() => {
+    expect_refused(run_roll(roll, readings), "roll: line 2: area_ha", "farms.csv")
+
+    write_file("policy", groundnut.replace(`"sowing"`, `"minimum_payout": -1, "sowing"`))
+    expect run_roll(roll, readings) == CommandResult {
+      exit_code: 1,
+      stderr: "monsoon: policy: \"minimum_payout\": must be 0 to 100000000\n",
+    }
+  })
+}
+
+test "a second header may have another column, but a row below it may not" with scenarios {
+  readings = kadiri() + "station,date,main_mm,backup_mm,note\n"
+  with_tool(() => {
+    expect run_roll(one_farm, readings).stderr == "1 farm, Rs 24,281.25 to pay now\n"
+    expect_refused(
+      run_roll(one_farm, readings + "Gooty,2026-06-10,0,0,ok\n"),
+      "readings: line 74: a row has a different number of cells than the header",
+      "rain.csv",
+    )
+  })
+}
+
+test "a joiner alone is no name" with scenarios {
+  with_tool(() => {
+    outcome = run_roll(roll_of(["\u{200d}"]), kadiri())
+    expect_refused(outcome, "roll: line 2: farm can't be blank", "farms.csv")
+  })
+}
