@@ -4,7 +4,7 @@ import csv
 import time { Date }
 import ./gauges { Readings, Report }
 import ./names { NameKey, name_key, trimmed }
-import ./sheet { Sheet, SheetError }
+import ./sheet { Fault, Sheet, SheetColumn, describe, for_each_row }
 import ./units { Mm }
 
 // A station's rows give its readings, unless one has a fault. Its name is then as on that row.
@@ -14,10 +14,11 @@ pub type Stations = Map<NameKey, Station>
 
 pub data ReadingsError { line: Size, reason: Reason }
 
+// The first three cases are Fault's. They're repeated here since callers match them directly.
 pub type Reason =
   | not_csv(csv.ErrorKind)
   | no_column(Column)
-  | joined_rows  // A cell has a line break, as it does when ditto marks join rows.
+  | joined_rows
   | headers_differ
   | blank_station
   | bad_date
@@ -26,12 +27,27 @@ pub type Reason =
 
 pub type Column = date | main_mm | backup_mm | station
 
+Column is SheetColumn {
+  fn title(self) -> Str { @name }
+
+  fn error_for(line: Size, fault: Fault<Column>) -> ReadingsError {
+    ReadingsError {
+      line,
+      reason: match fault {
+        :not_csv(kind) => :not_csv(kind)
+        :no_column(column) => :no_column(column)
+        :joined_rows => :joined_rows
+      },
+    }
+  }
+}
+
 ReadingsError is Shown {
   fn text(self) -> Text {
     why: Text = match @reason {
-      :not_csv(kind) => "{kind.message()}"
-      :no_column(column) => "there is no column named {column.name}"
-      :joined_rows => "a row must be one line, so remove line breaks and ditto marks"
+      :not_csv(kind) => describe<Column>(:not_csv(kind))
+      :no_column(column) => describe<Column>(:no_column(column))
+      :joined_rows => describe<Column>(:joined_rows)
       :headers_differ => "the headers differ, so give these rows the same columns as the first ones"
       :blank_station => "station can't be blank"
       :bad_date => "date must be a day of the calendar, written as YYYY-MM-DD"
@@ -45,7 +61,7 @@ ReadingsError is Shown {
 
 pub fn parse_readings(text: Str) -> Readings {
   var readings = Readings()
-  for_each_row(text, [:date, :main_mm, :backup_mm], sheet => add_row(edit readings, sheet))
+  for_each_row<Column>(text, [:date, :main_mm, :backup_mm], sheet => add_row(edit readings, sheet))
   readings
 }
 
@@ -53,56 +69,40 @@ pub fn parse_readings(text: Str) -> Readings {
 // may have cost any station a row.
 pub fn parse_stations(text: Str) -> Stations {
   var stations = Stations()
-  for_each_row(text, Column.all, sheet => {
-    name = sheet.cell(Column.station.name)
-    if name.is_blank() { fail refusal(sheet, :blank_station) }
-    stations.get_or_insert(name_key(name), :readable(Readings())).add(name, sheet)
-  })
-
+  for_each_row(
+    text,
+    Column.all,
+    sheet => add_station_row(edit stations, sheet),
+    is_skipped: is_repeated_header,
+  )
   stations
 }
 
-fn Station.add(edit self, name: Str, sheet: Sheet) {
+// Stations' files may be joined end to end, each with its own header. All their rows are read by
+// the first one, so this fails for a header in another order, which could swap a station's gauges.
+fn is_repeated_header(sheet: Sheet<Column>) -> Bool {
+  is_header = sheet.has_title(:main_mm) or sheet.repeats_title(:date)
+  if is_header and not Column.all.all(column => sheet.repeats_title(column)) {
+    fail refusal(sheet, :headers_differ)
+  }
+
+  is_header
+}
+
+fn add_station_row(edit stations: Stations, sheet: Sheet<Column>) {
+  name = sheet.cell(:station)
+  if name.is_blank() { fail refusal(sheet, :blank_station) }
+  stations.get_or_insert(name_key(name), :readable(Readings())).add(name, sheet)
+}
+
+fn Station.add(edit self, name: Str, sheet: Sheet<Column>) {
   if edit self is :readable(readings) {
     add_row(edit readings, sheet) catch fault { self = :faulty(name: trimmed(name), fault) }
   }
 }
 
-fn for_each_row(text: Str, columns: [Column], read_row: fn(Sheet) fails ReadingsError) {
-  {
-    var sheet = Sheet(text)
-    for column in columns {
-      if not sheet.has_column(column.name) { fail refusal(sheet, :no_column(column)) }
-    }
-
-    while sheet.next_filled() {
-      if columns.has(:station) and is_header(sheet) {
-        // The rows below it are read by the first header, so another order could swap their gauges.
-        if columns.all(column => sheet.repeats_title(column.name)) { continue }
-        fail refusal(sheet, :headers_differ)
-      }
-
-      sheet.check_cell_count()
-      read_row(sheet)
-    }
-  } catch SheetError(e) {
-    fail ReadingsError {
-      line: e.line,
-      reason: match e.reason {
-        :not_csv(kind) => :not_csv(kind)
-        :line_break => :joined_rows
-      },
-    }
-  }
-}
-
-// Stations' files may be joined end to end, each with its own header.
-fn is_header(sheet: Sheet) -> Bool {
-  sheet.has_title(Column.main_mm.name) or sheet.repeats_title(Column.date.name)
-}
-
-fn add_row(edit readings: Readings, sheet: Sheet) {
-  date = Date.parse(sheet.cell(Column.date.name)) else fail refusal(sheet, :bad_date)
+fn add_row(edit readings: Readings, sheet: Sheet<Column>) {
+  date = Date.parse(sheet.cell(:date)) else fail refusal(sheet, :bad_date)
   report = Report { main: reading(sheet, :main_mm), backup: reading(sheet, :backup_mm) }
 
   // Keeping either row would let the order of the file decide the payout.
@@ -117,8 +117,8 @@ fn means_lost(word: Str) -> Bool {
     or word is "m" | "missing" | "no data" | "err" | "error"
 }
 
-fn reading(sheet: Sheet, column: Column) -> Mm? {
-  written = sheet.cell(column.name)
+fn reading(sheet: Sheet<Column>, column: Column) -> Mm? {
+  written = sheet.cell(column)
   if Mm.read(written) is some(depth) { return depth }
 
   word = written.lower_ascii().replace(".", "")
@@ -130,6 +130,6 @@ fn reading(sheet: Sheet, column: Column) -> Mm? {
   fail refusal(sheet, :bad_number(column))
 }
 
-fn refusal(sheet: Sheet, take reason: Reason) -> ReadingsError {
+fn refusal(sheet: Sheet<Column>, take reason: Reason) -> ReadingsError {
   ReadingsError { line: sheet.line(), reason }
 }

@@ -1,10 +1,11 @@
 // The names of farms and stations, and when two spellings are the same name.
 import unicode
-import ./sheet { has_line_break }
 
 // A line break would stop a register from being read as the next roll.
 pub type Name = Text
   where not it.is_blank(), "can't be blank", not has_line_break(it), "can't have a line break"
+
+pub fn has_line_break(text: Str) -> Bool { text.has('\n') or text.has('\r') }
 
 // All the spellings of a name have one key. Only `name_key` makes one, so no lookup can skip it.
 pub type NameKey { folded: Text }

@@ -1,7 +1,7 @@
 // The insured farms, and the CSV file that lists them.
 import csv
 import ./names { Name, NameKey, name_key, trimmed }
-import ./sheet { Sheet, SheetError }
+import ./sheet { Fault, Sheet, SheetColumn, describe, for_each_row }
 import ./units { Amount, Area, Hectares, Rupees }
 
 // `paid` is what the farm has already had this season.
@@ -16,10 +16,11 @@ fn has_no_repeat(farms: [Farm]) -> Bool {
 
 pub data RollError { line: Size, reason: RollReason }
 
+// The first three cases are Fault's. They're repeated here since callers match them directly.
 pub type RollReason =
   | not_csv(csv.ErrorKind)
   | no_column(RollColumn)
-  | joined_rows  // A cell has a line break, as it does when ditto marks join rows.
+  | joined_rows
   | blank_name(RollColumn)
   | repeated_farm(first_line: Size)
   | bad_area
@@ -27,12 +28,27 @@ pub type RollReason =
 
 pub type RollColumn = farm | station | area_ha | paid
 
+RollColumn is SheetColumn {
+  fn title(self) -> Str { @name }
+
+  fn error_for(line: Size, fault: Fault<RollColumn>) -> RollError {
+    RollError {
+      line,
+      reason: match fault {
+        :not_csv(kind) => :not_csv(kind)
+        :no_column(column) => :no_column(column)
+        :joined_rows => :joined_rows
+      },
+    }
+  }
+}
+
 RollError is Shown {
   fn text(self) -> Text {
     why: Text = match @reason {
-      :not_csv(kind) => "{kind.message()}"
-      :no_column(column) => "there is no column named {column.name}"
-      :joined_rows => "a row must be one line, so remove line breaks and ditto marks"
+      :not_csv(kind) => describe<RollColumn>(:not_csv(kind))
+      :no_column(column) => describe<RollColumn>(:no_column(column))
+      :joined_rows => describe<RollColumn>(:joined_rows)
       :blank_name(column) => "{column.name} can't be blank"
       :repeated_farm(first_line) => "this farm is already on line {first_line}"
       :bad_area => "area_ha must be above 0 and at most 100000000, with at most four decimal places"
@@ -44,42 +60,25 @@ RollError is Shown {
 }
 
 pub fn parse_roll(text: Str) -> Roll {
-  read_farms(text) catch SheetError(e) {
-    fail RollError {
-      line: e.line,
-      reason: match e.reason {
-        :not_csv(kind) => :not_csv(kind)
-        :line_break => :joined_rows
-      },
-    }
-  }
-}
-
-fn read_farms(text: Str) -> Roll {
-  var sheet = Sheet(text)
-  for column in RollColumn.all {
-    if not sheet.has_column(column.name) { fail refusal(sheet, :no_column(column)) }
-  }
-
   var farms = List<Farm>(), lines = Map<NameKey, Size>()
-  while sheet.next() {
+  for_each_row(text, RollColumn.all, sheet => {
     farm = Farm {
       name: name_in(sheet, :farm),
       station: name_in(sheet, :station),
-      area_ha: area_in(sheet.cell(RollColumn.area_ha.name)) else fail refusal(sheet, :bad_area),
-      paid: paid_in(sheet.cell(RollColumn.paid.name)) else fail refusal(sheet, :bad_paid),
+      area_ha: area_in(sheet.cell(:area_ha)) else fail refusal(sheet, :bad_area),
+      paid: paid_in(sheet.cell(:paid)) else fail refusal(sheet, :bad_paid),
     }
 
     first_line = lines.get_or_insert(name_key(farm.name), sheet.line())
     if first_line != sheet.line() { fail refusal(sheet, :repeated_farm(first_line)) }
     farms.push(farm)
-  }
+  })
 
   farms
 }
 
-fn name_in(sheet: Sheet, column: RollColumn) -> Name {
-  Name.of(trimmed(sheet.cell(column.name))) else fail refusal(sheet, :blank_name(column))
+fn name_in(sheet: Sheet<RollColumn>, column: RollColumn) -> Name {
+  Name.of(trimmed(sheet.cell(column))) else fail refusal(sheet, :blank_name(column))
 }
 
 fn area_in(cell: Str) -> Area? { Area.of(try Hectares.read(cell)) }
@@ -88,6 +87,6 @@ fn paid_in(cell: Str) -> Amount? {
   if cell.is_blank() { 0 } else { Amount.of(try Rupees.read(cell)) }
 }
 
-fn refusal(sheet: Sheet, take reason: RollReason) -> RollError {
+fn refusal(sheet: Sheet<RollColumn>, take reason: RollReason) -> RollError {
   RollError { line: sheet.line(), reason }
 }
