@@ -1,29 +1,25 @@
 // These tests run the real main on a simulated machine.
 import server/scenarios { CommandResult, run_command, start_command, write_file }
+import ./command_helpers { set_minimum, with_tool }
+import ./examples {
+  example_policy, example_readings, example_statement, mended_readings, rows_at, stations_file,
+}
 import ./gauges { Readings }
 import ./helpers { june }
 import ./samples
 import ./units { Mm }
 import ./season
 
-const groundnut: Str = embed "../examples/groundnut.json"
-const gauge_rows: Str = embed "../examples/readings.csv"
-const expected: Str = embed "../examples/statement.txt"
-
-fn with_tool(scene: fn()) {
-  scenarios.run(main, autostart: false, files: [("policy", groundnut), ("rain", gauge_rows)], scene)
-}
-
 test "the example's statement is printed" with scenarios {
   with_tool(() => {
-    expect run_command("policy rain --area 1.5") == CommandResult { stdout: expected }
+    expect run_command("policy rain --area 1.5") == CommandResult { stdout: example_statement }
   })
 }
 
 test "a last row of blank cells changes nothing" with scenarios {
   with_tool(() => {
-    write_file("rain", gauge_rows + ",,\n")
-    expect run_command("policy rain --area 1.5") == CommandResult { stdout: expected }
+    write_file("rain", example_readings + ",,\n")
+    expect run_command("policy rain --area 1.5") == CommandResult { stdout: example_statement }
   })
 }
 
@@ -62,13 +58,13 @@ test "a season's files give the statement that the library gives" (seed: u32) wi
 
 test "invalid input exits with 1, and prints no statement" with scenarios {
   with_tool(() => {
-    write_file("rain", gauge_rows + "2026-06-10,9,9\n")
+    write_file("rain", example_readings + "2026-06-10,9,9\n")
     expect run_command("policy rain --area 1") == CommandResult {
       exit_code: 1,
       stderr: "monsoon: readings: line 73: 2026-06-10 already has different readings\n",
     }
 
-    write_file("policy", groundnut.cut_text(`"phases"`).0 + `"phases": []}`)
+    write_file("policy", example_policy.cut_text(`"phases"`).0 + `"phases": []}`)
     expect run_command("policy rain --area 1") == CommandResult {
       exit_code: 1,
       stderr: "monsoon: policy: \"phases\": must list at least one phase\n",
@@ -103,11 +99,16 @@ fn damaged(text: Str, position: u16, replacement: Char?) -> Text {
 }
 
 test "damaged input is refused or settled" (in_policy: Bool, position: u16, replacement: Char?) {
-  policy_json: Text = if in_policy { damaged(groundnut, position, replacement) } else { groundnut }
-  readings_csv: Text = if in_policy {
-    gauge_rows
+  policy_json: Text = if in_policy {
+    damaged(example_policy, position, replacement)
   } else {
-    damaged(gauge_rows, position, replacement)
+    example_policy
+  }
+
+  readings_csv: Text = if in_policy {
+    example_readings
+  } else {
+    damaged(example_readings, position, replacement)
   }
 
   statement = settle(parse_policy(policy_json), parse_readings(readings_csv), 1) catch _ { return }
@@ -115,9 +116,6 @@ test "damaged input is refused or settled" (in_policy: Bool, position: u16, repl
   heading = if statement.is_provisional() { "Provisional payout" } else { "Payout" }
   expect describe(statement).contains("\n{heading} for 1 ha")
 }
-
-// The example, with a reading for its only missing day.
-fn mended_rows() -> Text { gauge_rows.replace("07-30,-999,", "07-30,0,") }
 
 fn printed_for(rows: Str, options: Str = "") -> Text {
   write_file("rain", rows)
@@ -130,65 +128,61 @@ fn last_line_for(rows: Str) -> Text { printed_for(rows).lines().last() else "" }
 
 test "a payout that rests on a missing day is provisional" with scenarios {
   with_tool(() => {
-    expect last_line_for(gauge_rows)
+    expect last_line_for(example_readings)
       == "Provisional payout for 1.5 ha: Rs 24,281.25 (1 day has no reading)"
-    expect printed_for(gauge_rows, "--json").contains(`"provisional":true`)
-    expect last_line_for(gauge_rows.replace("08-10,48.5,49.5", "08-10,,"))
+    expect printed_for(example_readings, "--json").contains(`"provisional":true`)
+    expect last_line_for(example_readings.replace("08-10,48.5,49.5", "08-10,,"))
       == "Provisional payout for 1.5 ha: Rs 20,175.00 (2 days have no reading)"
   })
 }
 
 test "a payout is final despite the backup gauge, or a gap after the season" with scenarios {
   with_tool(() => {
-    expect last_line_for(mended_rows()) == "Payout for 1.5 ha: Rs 24,281.25"
-    expect printed_for(mended_rows(), "--json").contains(`"provisional":false`)
-    expect printed_for(mended_rows() + "2026-08-20,,\n") == printed_for(mended_rows())
+    expect last_line_for(mended_readings) == "Payout for 1.5 ha: Rs 24,281.25"
+    expect printed_for(mended_readings, "--json").contains(`"provisional":false`)
+    expect printed_for(mended_readings + "2026-08-20,,\n") == printed_for(mended_readings)
   })
 }
 
 test "a fault on both gauges is provisional, and a dry day is final" with scenarios {
   with_tool(() => {
-    expect last_line_for(mended_rows().replace("08-10,48.5,49.5", "08-10,650,655"))
+    expect last_line_for(mended_readings.replace("08-10,48.5,49.5", "08-10,650,655"))
       == "Provisional payout for 1.5 ha: Rs 20,175.00 (1 day has no reading)"
-    expect last_line_for(mended_rows().replace("08-10,48.5,49.5", "08-10,0,0"))
+    expect last_line_for(mended_readings.replace("08-10,48.5,49.5", "08-10,0,0"))
       == "Payout for 1.5 ha: Rs 20,175.00"
   })
 }
 
 test "a missing day in the sowing window makes a payout provisional" with scenarios {
   with_tool(() => {
-    expect last_line_for(mended_rows().replace("2026-06-10,0,0\n", ""))
+    expect last_line_for(mended_readings.replace("2026-06-10,0,0\n", ""))
       == "Provisional payout for 1.5 ha: Rs 24,281.25 (1 day has no reading)"
-    expect last_line_for(gauge_rows.replace("06-15,24,24.5", "06-15,,"))
+    expect last_line_for(example_readings.replace("06-15,24,24.5", "06-15,,"))
       == "Provisional payout for 1.5 ha: Rs 10,800.00 (17 days have no reading)"
   })
 }
 
 test "a payout from half a season's file, or last year's, is provisional" with scenarios {
   with_tool(() => {
-    expect last_line_for(gauge_rows.cut_text("2026-08-01").0)
+    expect last_line_for(example_readings.cut_text("2026-08-01").0)
       == "Provisional payout for 1.5 ha: Rs 16,620.00 (20 days have no reading)"
-    expect last_line_for(gauge_rows.replace("2026", "2025"))
+    expect last_line_for(example_readings.replace("2026", "2025"))
       == "Provisional payout for 1.5 ha: Rs 0.00 (86 days have no reading)"
   })
 }
 
 test "a policy with a dry spell longer than its phase gets no statement" with scenarios {
   with_tool(() => {
-    write_file("policy", groundnut.replace(`"from_days": 12`, `"from_days": 30`))
-    expect last_line_for(gauge_rows)
+    write_file("policy", example_policy.replace(`"from_days": 12`, `"from_days": 30`))
+    expect last_line_for(example_readings)
       == "Provisional payout for 1.5 ha: Rs 20,381.25 (1 day has no reading)"
 
-    write_file("policy", groundnut.replace(`"from_days": 12`, `"from_days": 31`))
+    write_file("policy", example_policy.replace(`"from_days": 12`, `"from_days": 31`))
     expect run_command("policy rain --area 1.5") == CommandResult {
       exit_code: 1,
       stderr: "monsoon: policy: \"phases[1]\": must have no dry_spell from_days above its days\n",
     }
   })
-}
-
-fn set_minimum(rupees: Str) {
-  write_file("policy", groundnut.replace(`"sowing"`, "\"minimum_payout\": {rupees}, \"sowing\""))
 }
 
 // What follows the example's season total and the blank line under it.
@@ -219,8 +213,8 @@ test "a large payout isn't topped up, nor is a small one without a minimum" with
     expect ending_for("0.05") == small
 
     set_minimum("1000")
-    expect printed_for(gauge_rows) == expected
-    expect printed_for(gauge_rows, "--json").contains(`"top_up":0.00,`)
+    expect printed_for(example_readings) == example_statement
+    expect printed_for(example_readings, "--json").contains(`"top_up":0.00,`)
   })
 }
 
@@ -267,7 +261,7 @@ test "a policy with a bad minimum gets no statement" with scenarios {
 }
 
 test "ditto marks or a remark on two lines refuse the readings" with scenarios {
-  rows = mended_rows().lines()[1..].map(row => "Patnam,{row},Rao,ok\n")
+  rows = mended_readings.lines()[1..].map(row => "Patnam,{row},Rao,ok\n")
   plain = "village,date,main_mm,backup_mm,observer,remark\n{rows.join("")}"
   broken = each(
     plain.replace(
@@ -291,7 +285,7 @@ test "ditto marks or a remark on two lines refuse the readings" with scenarios {
 fn read_back(saved: Str) -> Text { describe(json.decode_strict<Statement>(saved)) }
 
 test "a backup reading that put off sowing is named" with scenarios {
-  rows = mended_rows().replace("06-15,24,24.5", "06-15,NA,10")
+  rows = mended_readings.replace("06-15,24,24.5", "06-15,NA,10")
     + june(81).through(june(95)).map(date => "{date},0,0\n").join("")
   with_tool(() => {
     text = printed_for(rows)
@@ -309,7 +303,7 @@ test "a backup reading that put off sowing is named" with scenarios {
 }
 
 test "the backup's days up to sowing are named before the missing ones" with scenarios {
-  var rows = mended_rows().replace("06-10,0,0", "06-10,,")
+  var rows = mended_readings.replace("06-10,0,0", "06-10,,")
   for start in ["06-11,3,", "06-12,0,", "06-15,24,", "06-16,14,"] {
     rows = rows.replace(start, "{start.cut(',').0},,")
   }
@@ -327,7 +321,7 @@ test "the backup's days up to sowing are named before the missing ones" with sce
     ]
 
     expect printed_for(rows, "--json").contains(`"backup":["2026-06-11","2026-06-12","2026-06-15"]`)
-    expect printed_for(gauge_rows, "--json").contains(`"backup":[]`)
+    expect printed_for(example_readings, "--json").contains(`"backup":[]`)
   })
 }
 
@@ -341,19 +335,17 @@ test "a statement that was saved without `backup` prints as it did, even if it's
 }
 
 test "--area ignores the station, and the last one that's given wins" with scenarios {
-  mended = mended_rows()
-  rows = mended.lines()[1..31].map(row => "Kadiri,{row}\n")
-    + mended.lines()[31..].map(row => "Gooty,{row}\n")
+  rows = rows_at("Kadiri", mended_readings)[..30] + rows_at("Gooty", mended_readings)[30..]
   with_tool(() => {
-    write_file("rain", "station,date,main_mm,backup_mm\n{rows.join("")}")
+    write_file("rain", stations_file(rows))
     expect run_command("policy rain --area 1.5 --area 2").stdout
       .ends_with("\nPayout for 2 ha: Rs 32,375.00\n")
   })
 }
 
 test "of two downpours that can't be reached, the first one's phase is named" with scenarios {
-  cover = json.parse(groundnut).at("phases").item(2).at("downpour").json()
-  terms = groundnut
+  cover = json.parse(example_policy).at("phases").item(2).at("downpour").json()
+  terms = example_policy
     .replace(`"max_daily_mm": 600`, `"max_daily_mm": 99`)
     .replace(`"days": 20,`, "\"days\": 20, \"downpour\": {cover},")
   with_tool(() => {

@@ -1,12 +1,12 @@
-const groundnut: Str = embed "../examples/groundnut.json"
+import ./examples { example_policy }
 
 fn refusal(from: Str, to: Str) -> Text {
-  _ = parse_policy(groundnut.replace(from, to)) catch e { return "{e}" }
+  _ = parse_policy(example_policy.replace(from, to)) catch e { return "{e}" }
   "accepted"
 }
 
 test "the example policy is read" {
-  terms = parse_policy(groundnut)
+  terms = parse_policy(example_policy)
   expect terms.limit_per_ha() == 25_000
   expect terms.phases.map(phase => phase.days) == [20, 30, 15]
   expect terms.phases[2].downpour?.pays == :worst
@@ -30,7 +30,7 @@ test "a number that is out of range or too fine is refused" {
 }
 
 test "a minimum payout is optional, and has the limits of the other amounts" {
-  expect parse_policy(groundnut).minimum_payout == 0
+  expect parse_policy(example_policy).minimum_payout == 0
 
   (minimum, outcome) = each(
     ("0", "accepted"),
@@ -85,7 +85,7 @@ test "a downpour may be all that the gauges can report, and no more" {
   expect refusal(row, `"from_mm": 1200.01, "pay": 90000`)
     == `"phases[2].downpour": must have no from_mm above over_days times max_daily_mm`
   expect parse_policy(
-    groundnut.replace(`"max_daily_mm": 600`, `"max_daily_mm": 99`)
+    example_policy.replace(`"max_daily_mm": 600`, `"max_daily_mm": 99`)
   ) fails json.Error { path: "phases[2].downpour", .. }
 }
 

@@ -1,36 +1,27 @@
 // These tests run the real main on a roll, on a simulated machine.
 import random
 import server/scenarios { CommandResult, run_command, start_command, write_file }
-import ./main
-
-const groundnut: Str = embed "../examples/groundnut.json"
-const gauge_rows: Str = embed "../examples/readings.csv"
-const example_statement: Str = embed "../examples/statement.txt"
+import ./command_helpers { set_minimum, with_tool }
+import ./examples {
+  example_policy, example_readings, example_statement, mended_readings, rows_at, stations_file,
+}
 
 const three_farms =
   "farm,station,area_ha,paid\nF1,Kadiri,1.5,\nF2, gooty ,1.50,6281.25\nF3,Gooty,0.4047,7000\n"
 
 // Both stations have the example's rows, but Gooty has a reading for its missing day.
 fn station_rows() -> List<Text> {
-  rows = gauge_rows.lines()
-  rows[1..].map(row => "Kadiri,{row}")
-    + rows[1..].map(row => "Gooty,{row.replace("07-30,-999,", "07-30,0,")}")
+  rows_at("Kadiri", example_readings) + rows_at("Gooty", mended_readings)
 }
 
-fn rain_file(rows: [Text]) -> Text { "station,date,main_mm,backup_mm\n{rows.join("\n")}\n" }
-
-fn rain() -> Text { rain_file(station_rows()) }
+fn rain() -> Text { stations_file(station_rows()) }
 
 fn rain_without(is_lost: fn(Str) -> Bool) -> Text {
-  rain_file(station_rows().filter(row => not is_lost(row)))
+  stations_file(station_rows().filter(row => not is_lost(row)))
 }
 
 fn misread_rain() -> Text {
   rain().replace("Gooty,2026-07-01,0,", "Gooty,2026-07-01,1O,")
-}
-
-fn with_tool(scene: fn()) {
-  scenarios.run(main.main, autostart: false, files: [("policy", groundnut)], scene)
 }
 
 fn run_roll(roll: Str, readings: Str, options: Str = "") -> CommandResult {
@@ -55,7 +46,7 @@ test "a roll gives a register and a total, in whatever order the readings are" w
 
     var rows = station_rows(), rng = random.new(1)
     rng.shuffle(edit rows)
-    expect run_roll(three_farms, rain_file(rows)) == first_run
+    expect run_roll(three_farms, stations_file(rows)) == first_run
   })
 }
 
@@ -97,7 +88,7 @@ test "a gap in a phase holds back that phase, and one before sowing holds back a
 test "the season's cap applies to the assured amount too" with scenarios {
   (cap, amounts) = each(("10000", "15000.00,6281.25"), ("4000", "6000.00,6000.00"))
   with_tool(() => {
-    write_file("policy", groundnut.replace("25000", cap))
+    write_file("policy", example_policy.replace("25000", cap))
     expect run_roll(three_farms, rain()).stdout.contains("\nF1,Kadiri,1.5,provisional,{amounts},")
   })
 }
@@ -152,7 +143,7 @@ test "a fault in the roll refuses the run" with scenarios {
 test "a fault in the readings that is no station's own refuses the run" with scenarios {
   (readings, start): (Text, Str) = each(
     (rain() + ",2026-08-20,0,0\n", "readings: line 144: station can't be blank"),
-    (gauge_rows, "readings: line 1: there is no column named station"),
+    (example_readings, "readings: line 1: there is no column named station"),
   )
   with_tool(() => expect_refused(run_roll(three_farms, readings), start, "rain.csv"))
 }
@@ -220,7 +211,7 @@ test "an unknown or held farm has no statement, but its neighbour has" with scen
 
 test "--farm without a roll is a bad option" with scenarios {
   with_tool(() => {
-    write_file("rain.csv", gauge_rows)
+    write_file("rain.csv", example_readings)
     expect run_command("policy rain.csv --area 1.5 --farm F1")
       == CommandResult { exit_code: 2, stderr: "monsoon: --farm needs --roll (see --help)\n" }
     expect run_command("policy rain.csv --farm F1").exit_code == 2
@@ -230,15 +221,9 @@ test "--farm without a roll is a bad option" with scenarios {
 const small_farms =
   "farm,station,area_ha,paid\nF1,Kadiri,0.2,\nF2,Gooty,0.05,809.38\nF3,Gooty,0.05,1100\n"
 
-fn with_minimum(scene: fn()) {
-  with_tool(() => {
-    write_file("policy", groundnut.replace(`"sowing"`, `"minimum_payout": 1000, "sowing"`))
-    scene()
-  })
-}
-
 test "a register pays from the topped-up amounts" with scenarios {
-  with_minimum(() => {
+  with_tool(() => {
+    set_minimum("1000")
     expect run_roll(small_farms, rain()) == CommandResult {
       stdout: header
         + "F1,Kadiri,0.2,provisional,3237.50,1000.00,0.00,1000.00,1000.00,0.00\n"
@@ -250,7 +235,8 @@ test "a register pays from the topped-up amounts" with scenarios {
 }
 
 test "--farm shows a top-up of the payout, but not one of the assured amount" with scenarios {
-  with_minimum(() => {
+  with_tool(() => {
+    set_minimum("1000")
     expect run_roll(small_farms, rain(), "--farm F1").stdout
       .ends_with("16,187.50\n\nProvisional payout for 0.2 ha: Rs 3,237.50 (1 day has no reading)\n")
     expect run_roll(small_farms, rain(), "--farm F2").stdout.ends_with(
@@ -260,7 +246,8 @@ test "--farm shows a top-up of the payout, but not one of the assured amount" wi
 }
 
 test "a top-up that was paid early counts toward the final payout" with scenarios {
-  with_minimum(() => {
+  with_tool(() => {
+    set_minimum("1000")
     register = run_roll(small_farms, rain()).stdout
     expect run_roll(register, rain().replace("07-30,-999,", "07-30,100,")).stdout.lines()[1]
       == "F1,Kadiri,0.2,final,2237.50,2237.50,1000.00,1237.50,2237.50,0.00"
@@ -268,7 +255,8 @@ test "a top-up that was paid early counts toward the final payout" with scenario
 }
 
 test "a farm with nothing assured, or a held one, gets no minimum yet" with scenarios {
-  with_minimum(() => {
+  with_tool(() => {
+    set_minimum("1000")
     late_start = rain_without(row => row.starts_with("Kadiri,2026-06-10"))
     expect run_roll(small_farms, late_start).stdout.lines()[1]
       == "F1,Kadiri,0.2,provisional,3237.50,0.00,0.00,0.00,0.00,0.00"
@@ -278,18 +266,14 @@ test "a farm with nothing assured, or a held one, gets no minimum yet" with scen
 }
 
 test "in a register too, a tiny plot's top-up stops at its own cap" with scenarios {
-  with_minimum(() => {
+  with_tool(() => {
+    set_minimum("1000")
     expect run_roll(small_farms.replace("0.2", "0.02"), rain()).stdout.lines()[1]
       == "F1,Kadiri,0.02,provisional,500.00,500.00,0.00,500.00,500.00,0.00"
   })
 }
 
-// The example's rows, with a reading for its missing day.
-fn mended_rows(station: Str) -> List<Text> {
-  gauge_rows.replace("07-30,-999,", "07-30,0,").lines()[1..].map(row => "{station},{row}")
-}
-
-fn kadiri() -> Text { rain_file(mended_rows("Kadiri")) }
+fn kadiri() -> Text { stations_file(rows_at("Kadiri", mended_readings)) }
 
 // The register's row for a farm that's paid all of its final payout now.
 fn paid_in_full(farm: Str, payout: Str) -> Text {
@@ -351,7 +335,8 @@ test "a line break is refused in an earlier register, or at an unused station" w
 
 // Gooty's mended readings, as a file with this header and its columns in this order.
 fn gooty_file(titles: Str, order: [Int; 4]) -> Text {
-  rows = mended_rows("Gooty").map(row => order.map(at => row.split(',').list()[at]).join(","))
+  rows = rows_at("Gooty", mended_readings)
+    .map(row => order.map(at => row.split(',').list()[at]).join(","))
   "{titles}\n{rows.join("\n")}\n"
 }
 
@@ -408,7 +393,7 @@ test "a zero-width space is no name, but a space between words counts" with scen
 test "a station is found despite a no-break space, which its farm's row keeps" with scenarios {
   farm = "F1,Kadiri\u{a0}East,1"
   with_tool(() => {
-    readings = rain_file(mended_rows("Kadiri East"))
+    readings = stations_file(rows_at("Kadiri East", mended_readings))
     expect run_roll("farm,station,area_ha,paid\n{farm},\n", readings).stdout
       == header + paid_in_full(farm, "16187.50")
   })
@@ -427,7 +412,8 @@ test "a late main reading can leave a farm overpaid" with scenarios {
 
 test "the minimum is for each row of the roll" with scenarios {
   plots = [1, 2, 3, 4, 5].map(number => "F{number},Kadiri,0.04,\n")
-  with_minimum(() => {
+  with_tool(() => {
+    set_minimum("1000")
     expect run_roll(one_farm.replace("1.5", "0.2"), kadiri()).stderr
       == "1 farm, Rs 3,237.50 to pay now\n"
     expect run_roll("farm,station,area_ha,paid\n{plots.join("")}", kadiri()).stderr
@@ -436,11 +422,12 @@ test "the minimum is for each row of the roll" with scenarios {
 }
 
 test "a register doesn't record its policy, so a lower minimum leaves it overpaid" with scenarios {
-  with_minimum(() => {
+  with_tool(() => {
+    set_minimum("1000")
     register = run_roll(one_farm.replace("1.5", "0.05"), kadiri()).stdout
     expect register == header + paid_in_full("F1,Kadiri,0.05", "1000.00")
 
-    write_file("policy", groundnut.replace(`"sowing"`, `"minimum_payout": 500, "sowing"`))
+    set_minimum("500")
     expect run_roll(register, kadiri()).stdout
       == header + "F1,Kadiri,0.05,final,809.38,809.38,1000.00,0.00,1000.00,190.62\n"
   })
@@ -477,7 +464,7 @@ test "the policy's fault is reported before the roll's, and that before the read
   with_tool(() => {
     expect_refused(run_roll(roll, readings), "roll: line 2: area_ha", "farms.csv")
 
-    write_file("policy", groundnut.replace(`"sowing"`, `"minimum_payout": -1, "sowing"`))
+    set_minimum("-1")
     expect run_roll(roll, readings) == CommandResult {
       exit_code: 1,
       stderr: "monsoon: policy: \"minimum_payout\": must be 0 to 100000000\n",

@@ -2,6 +2,7 @@ import json
 import time { Date }
 import ./downpours { DownpourCover }
 import ./dry_spells { DrySpellCover }
+import ./examples { example_policy, example_readings }
 import ./gauge_csv { parse_readings }
 import ./gauges { Report }
 import ./helpers { june, outline }
@@ -158,12 +159,9 @@ test "a saved statement is judged by its days, with or without `provisional`" {
   expect json.encode(statement).ends_with(`"provisional":true}`)
 }
 
-const groundnut: Str = embed "../examples/groundnut.json"
-const readings_csv: Str = embed "../examples/readings.csv"
-
 test "a saved statement keeps its topped-up assured amount" {
-  terms = Policy { ..policy.parse_policy(groundnut), minimum_payout: 1000 }
-  saved = json.encode(settle(terms, parse_readings(readings_csv), 0.2))
+  terms = Policy { ..policy.parse_policy(example_policy), minimum_payout: 1000 }
+  saved = json.encode(settle(terms, parse_readings(example_readings), 0.2))
   statement = json.decode_strict<Statement>(saved)
   expect statement.payout == 3237.50 and statement.top_up == 0 and statement.assured() == 1000
 }

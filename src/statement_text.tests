@@ -1,4 +1,5 @@
 import json
+import ./examples { example_policy, example_readings, example_statement }
 import ./gauge_csv { parse_readings }
 import ./gauges { Readings, Report }
 import ./helpers { june }
@@ -7,30 +8,28 @@ import ./samples
 import ./season { settle }
 import ./units { Hectares }
 
-const groundnut: Str = embed "../examples/groundnut.json"
-const readings_csv: Str = embed "../examples/readings.csv"
-const expected: Str = embed "../examples/statement.txt"
-
 test "the example's statement is as it was worked out by hand" {
-  expect describe(settle(parse_policy(groundnut), parse_readings(readings_csv), 1.5)) == expected
+  expect describe(settle(parse_policy(example_policy), parse_readings(example_readings), 1.5))
+    == example_statement
 }
 
 test "a cap is shown where it cuts a payment" {
   drought = Map.of(june(1).through(june(120)), date => (date, Report { main: 0, backup: none }))
-  terms = Policy { ..parse_policy(groundnut), season_cap_per_ha: 15_000 }
+  terms = Policy { ..parse_policy(example_policy), season_cap_per_ha: 15_000 }
   text = describe(settle(terms, drought, 2)).words().list().join(" ")
   expect text.contains("Phase total 17,000.00 Capped at 12,000.00")
   expect text.ends_with("Season total 20,000.00 Capped at 15,000.00 Payout for 2 ha: Rs 30,000.00")
 }
 
 test "a sowing date that rests on missing readings says so" {
-  lines = describe(settle(parse_policy(groundnut), Readings(), 1)).lines().map(line => Text(line))
+  lines =
+    describe(settle(parse_policy(example_policy), Readings(), 1)).lines().map(line => Text(line))
   expect lines[3] == "No sowing rain was measured by 2026-06-30, so the phases start the next day"
   expect lines[4] == "  Sowing rain may have been missed. No reading: 2026-06-10 to 2026-06-30"
 }
 
 test "a name can't add a line to the statement" {
-  terms = Policy { ..parse_policy(groundnut), name: "A\nPayout\nProvisional payout" }
+  terms = Policy { ..parse_policy(example_policy), name: "A\nPayout\nProvisional payout" }
   text = describe(settle(terms, Readings(), 1))
   expect text.count("\nPayout") == 0 and text.count("\nProvisional payout") == 1
 }
@@ -182,11 +181,12 @@ test "the text gives every payment with its days, and nothing else" (seed: u32) 
 test "a missing reading on the sowing window's last day isn't shown as a dry day" {
   var drought = Map.of(june(1).through(june(120)), date => (date, Report { main: 0, backup: none }))
   drought[june(30)] = Report { main: none, backup: none }
-  expect describe(settle(parse_policy(groundnut), drought, 1)).contains("No reading: 2026-06-30")
+  expect describe(settle(parse_policy(example_policy), drought, 1))
+    .contains("No reading: 2026-06-30")
 }
 
 fn saved_example() -> Text {
-  json.encode(settle(parse_policy(groundnut), parse_readings(readings_csv), 1.5))
+  json.encode(settle(parse_policy(example_policy), parse_readings(example_readings), 1.5))
 }
 
 test "a saved statement whose sowing rain cites no days is refused" {
