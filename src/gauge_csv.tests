@@ -1,4 +1,5 @@
 import ./helpers { june }
+import ./remarks { Remark, with_remark, with_remarks }
 
 fn rows(text: Str) -> Readings { parse_readings("date,main_mm,backup_mm\n{text}") }
 
@@ -114,24 +115,8 @@ test "a stray quote in the header can't swallow a row" {
   }
 }
 
-// What a monitor may write in a column of their own, and whether it's a whole cell on one line.
-table Remark | written: Str                          | is_whole: Bool {
-  blank      | ""                                    | true
-  plain      | "Anantapur"                           | true
-  dated      | "\"checked,2026-05-30,by hand\""      | true
-  two_lines  | "\"blocked, cleared\non 2026-05-30\"" | false
-  escaped    | "\"\"\"\""                            | true
-  ditto      | "\""                                  | false
-  opening    | "\"funnel"                            | false
-  closing    | "8\""                                 | false
-}
-
+// Where a remark may go among the three columns.
 type Position = Int where 0 <= it <= 3
-
-fn with_remark(take cells: List<Text>, at: Position, remark: Remark) -> Text {
-  cells.insert(at, remark.written)
-  cells.join(",")
-}
 
 test "a file that's accepted gives each day its own row" (at: Position, remarks: [Remark; 4]) {
   var lines: List<Text> = [with_remark(["date", "main_mm", "backup_mm"], at, remarks[0])]
@@ -247,11 +232,6 @@ test "a station is read just as a file of its own rows would be" (written: List<
     alone = Station.readable(rows(own)) catch fault { Station.faulty(name: "{station}", fault) }
     expect stations[name_key("{station}")] == alone
   }
-}
-
-fn with_remarks(take cells: List<Text>, places: [Position; 3], remarks: [Remark; 3]) -> Text {
-  for at, remark in remarks { cells.insert(places[at], remark.written) }
-  cells.join(",")
 }
 
 test "each line of readings is read just as it would be alone" (

@@ -1,25 +1,14 @@
 import random
 import ./gauge_csv { Station }
-import ./gauges { Readings, Report, rain_on }
 import ./samples
 import ./units { Hectares, Mm, Rupees }
 
-// The sample's readings, with one supplied for each day that had none.
-fn completed(sample: samples.Sample, edit rng: random.Rng) -> Readings {
-  terms = sample.terms
-  var readings = copy sample.readings
-  for offset in 0..terms.sowing.window_days() + terms.phases.sum(phase => Int(phase.days)) {
-    date = terms.sowing.opens.plus_days(offset) else panic("tests stay near 2026")
-    if rain_on(readings, date, terms.max_daily_mm) is :missing {
-      depth = Mm.units(if rng.chance(0.5) { 0 } else { rng.between(0, terms.max_daily_mm.units) })
-      readings[date] = Report { main: depth, backup: none }
-    }
-  }
-
-  readings
+// Half of the late readings are of no rain.
+fn late_depth(terms: Policy, edit rng: random.Rng) -> Mm {
+  Mm.units(if rng.chance(0.5) { 0 } else { rng.between(0, terms.max_daily_mm.units) })
 }
 
-// Settles a farm from its own statement, in the ticket's words, with no other farm in sight.
+// A farm's row as README.md describes it, from the farm's own statement and with no other in sight.
 fn model_entry(terms: Policy, readings: Readings?, farm: Farm) -> Entry {
   held = Entry {
     farm: farm.name,
@@ -54,7 +43,7 @@ type Place = gappy | complete | faulty | empty | absent
 test "each farm is settled as it would be alone" (seed: u32, places: List<Place>) {
   sample = samples.draw(seed)
   var rng = random.new(seed)
-  full = completed(sample, edit rng)
+  full = sample.with_gaps_filled(() => late_depth(sample.terms, edit rng))
   fault = ReadingsError { line: 7, reason: :bad_date }
   stations = Map.of_pairs([
     (name_key("Gappy"), Station.readable(sample.readings)),
@@ -100,7 +89,7 @@ test "each farm is settled as it would be alone" (seed: u32, places: List<Place>
 test "as missing readings arrive, a farm is paid just its final payout" (seed: u32) {
   sample = samples.draw(seed)
   var rng = random.new(seed)
-  full = completed(sample, edit rng)
+  full = sample.with_gaps_filled(() => late_depth(sample.terms, edit rng))
   due = settle(sample.terms, full, sample.area).payout
   var dates = full.keys(), readings = Readings(), sent: Rupees = 0
   var farm = Farm { name: "F1", station: "A", area_ha: sample.area }

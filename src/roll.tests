@@ -1,3 +1,5 @@
+import ./remarks { Remark, with_remark, with_remarks }
+
 fn rows(text: Str) -> Roll { parse_roll("farm,station,area_ha,paid\n{text}") }
 
 fn complaint(text: Str) -> Text {
@@ -65,23 +67,8 @@ test "a farm that's built in code can't have a line break in its name or station
   expect Name.of(each("Rao\nK", "Rao\rK", "Rao K\n")) is none
 }
 
-// What a clerk may write in a column of their own, and whether it's a whole cell on one line.
-table Remark | written: Str                            | is_whole: Bool {
-  blank      | ""                                      | true
-  address    | "\"12, Main Road, Kadiri\""             | true
-  two_lines  | "\"12, Main Road,\nKadiri, Anantapur\"" | false
-  escaped    | "\"\"\"\""                              | true
-  ditto      | "\""                                    | false
-  opening    | "\"well"                                | false
-  closing    | "8\""                                   | false
-}
-
+// Where a remark may go among the four columns.
 type Position = Int where 0 <= it <= 4
-
-fn with_remark(take cells: List<Text>, at: Position, remark: Remark) -> Text {
-  cells.insert(at, remark.written)
-  cells.join(",")
-}
 
 test "a roll that's accepted has every farm" (at: Position, remarks: [Remark; 4]) {
   var lines: List<Text> = [with_remark(["farm", "station", "area_ha", "paid"], at, remarks[0])]
@@ -97,11 +84,6 @@ test "a roll that's accepted has every farm" (at: Position, remarks: [Remark; 4]
   }
 
   expect farms == written
-}
-
-fn with_remarks(take cells: List<Text>, places: [Position; 3], remarks: [Remark; 3]) -> Text {
-  for at, remark in remarks { cells.insert(places[at], remark.written) }
-  cells.join(",")
 }
 
 test "each line of a roll is read just as it would be alone" (

@@ -5,7 +5,7 @@ import random { Rng }
 import ./downpours { DownpourCover }
 import ./dry_spells { DrySpellCover }
 import ./events { Pays }
-import ./gauges { Readings, Report }
+import ./gauges { Readings, Report, rain_on }
 import ./helpers { june }
 import ./phases { Phase }
 import ./policy { Policy }
@@ -23,6 +23,19 @@ pub fn draw(seed: u32) -> Sample {
   area = Hectares.units(1 + up_to(edit rng, 500_000))
   minimum_payout = Rupees.units(if rng.chance(0.5) { 0 } else { up_to(edit rng, 1_000_000) })
   Sample { terms: Policy { ..terms, minimum_payout }, readings, area }
+}
+
+// Gives each day that has no valid reading the next depth, in the season and well beyond it.
+pub fn Sample.with_gaps_filled(self, next_depth: fn() -> Mm) -> Readings {
+  var filled = copy @readings
+  for offset in -10..100 {
+    date = @terms.sowing.opens.plus_days(offset) else panic("tests stay near 2026")
+    if rain_on(filled, date, @terms.max_daily_mm) is :missing {
+      filled[date] = Report { main: next_depth(), backup: none }
+    }
+  }
+
+  filled
 }
 
 // Small and round numbers are common, since they make ties.

@@ -196,22 +196,10 @@ test "a saved statement whose sowing rain cites no days is refused" {
   expect outcome == `"sowing.rain": must list 1 to 1000 days`
 }
 
-// Gives each day that has no valid reading one of this depth, in the season and well beyond it.
-fn with_gaps_filled(sample: samples.Sample, depth: Mm) -> Readings {
-  var filled = copy sample.readings
-  for offset in -10..100 {
-    date = sample.terms.sowing.opens.plus_days(offset) else panic("tests stay near 2026")
-    if gauges.rain_on(filled, date, sample.terms.max_daily_mm) is :missing {
-      filled[date] = Report { main: depth, backup: none }
-    }
-  }
-
-  filled
-}
-
 test "a statement reads as final just when no late reading could change it" (seed: u32) {
   sample = samples.draw(seed)
-  late = with_gaps_filled(sample, each(0, sample.terms.max_daily_mm))
+  depth: Mm = each(0, sample.terms.max_daily_mm)
+  late = sample.with_gaps_filled(() => depth)
   text = describe(settle(sample.terms, sample.readings, sample.area))
   expect text.contains("\nPayout for ")
     == (describe(settle(sample.terms, late, sample.area)) == text)
