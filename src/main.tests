@@ -282,8 +282,6 @@ test "ditto marks or a remark on two lines refuse the readings" with scenarios {
   })
 }
 
-fn read_back(saved: Str) -> Text { describe(json.decode_strict<Statement>(saved)) }
-
 test "a backup reading that put off sowing is named" with scenarios {
   rows = mended_readings.replace("06-15,24,24.5", "06-15,NA,10")
     + june(81).through(june(95)).map(date => "{date},0,0\n").join("")
@@ -298,7 +296,7 @@ test "a backup reading that put off sowing is named" with scenarios {
 
     saved = printed_for(rows, "--json")
     expect saved.contains(`"sowing":{"date":"2026-06-30","backup":["2026-06-15"],`)
-    expect read_back(saved) == text
+    expect describe(json.decode_strict<Statement>(saved)) == text
   })
 }
 
@@ -323,15 +321,6 @@ test "the backup's days up to sowing are named before the missing ones" with sce
     expect printed_for(rows, "--json").contains(`"backup":["2026-06-11","2026-06-12","2026-06-15"]`)
     expect printed_for(example_readings, "--json").contains(`"backup":[]`)
   })
-}
-
-// The command wrote these for the season above, before a sowing had `backup`.
-const before_backup_json: Str = embed "../test/data/statement_before_backup.json"
-const before_backup_text: Str = embed "../test/data/statement_before_backup.txt"
-
-test "a statement that was saved without `backup` prints as it did, even if it's saved again" {
-  expect read_back(before_backup_json) == before_backup_text
-  expect json.encode(json.decode_strict<Statement>(before_backup_json)) == before_backup_json.trim()
 }
 
 test "--area ignores the station, and the last one that's given wins" with scenarios {

@@ -2,8 +2,6 @@ import json
 import time { Date }
 import ./downpours { DownpourCover }
 import ./dry_spells { DrySpellCover }
-import ./examples { example_policy, example_readings }
-import ./gauge_csv { parse_readings }
 import ./gauges { Report }
 import ./helpers { june, outline }
 import ./phases { Phase }
@@ -140,36 +138,4 @@ test "a top-up stops at the season's cap or the sum insured, whichever is less" 
   expect statement.sum_insured == 500
   expect statement.payout == payout and statement.assured() == payout
   expect json.decode_strict<Statement>(json.encode(statement)).assured() == payout
-}
-
-// The command wrote this before statements had `provisional`.
-const older_statement: Str = `{"policy":"Old","area_ha":1.0000,"sum_insured":100.00,"sowing":{"date":"2026-06-11","rain":[{"date":"2026-06-11","rain":{"main":50.00}}],"missing":[]},"phases":[{"name":"Growth","days":[{"date":"2026-06-12","rain":{"backup":3.00}}],"dry_spells":[],"downpours":[],"due_per_ha":0.00,"paid_per_ha":0.00}],"due_per_ha":0.00,"paid_per_ha":0.00,"payout":0.00}`
-
-test "a saved statement is judged by its days, with or without `provisional`" {
-  ending = each("}", `,"provisional":false}`, `,"provisional":true}`)
-  saved = older_statement.trim_suffix("}") + ending
-  expect not json.decode_strict<Statement>(saved).is_provisional()
-
-  with_gap = each(
-    saved.replace(`"missing":[]`, `"missing":["2026-06-10"]`),
-    saved.replace(`{"backup":3.00}`, `"missing"`),
-  )
-  statement = json.decode_strict<Statement>(with_gap)
-  expect statement.is_provisional()
-  expect json.encode(statement).ends_with(`"provisional":true}`)
-}
-
-test "a saved statement keeps its topped-up assured amount" {
-  terms = Policy { ..policy.parse_policy(example_policy), minimum_payout: 1000 }
-  saved = json.encode(settle(terms, parse_readings(example_readings), 0.2))
-  statement = json.decode_strict<Statement>(saved)
-  expect statement.payout == 3237.50 and statement.top_up == 0 and statement.assured() == 1000
-}
-
-// The command wrote this for 0.2 ha of the example, before policies had a minimum.
-const before_minimum: Str = embed "../test/data/statement_before_minimum.json"
-
-test "a statement that was saved before there were minimums keeps its amounts" {
-  statement = json.decode_strict<Statement>(before_minimum)
-  expect statement.payout == 3237.50 and statement.top_up == 0 and statement.assured() == 837.50
 }

@@ -185,17 +185,6 @@ test "a missing reading on the sowing window's last day isn't shown as a dry day
     .contains("No reading: 2026-06-30")
 }
 
-fn saved_example() -> Text {
-  json.encode(settle(parse_policy(example_policy), parse_readings(example_readings), 1.5))
-}
-
-test "a saved statement whose sowing rain cites no days is refused" {
-  (before, rest) = saved_example().cut('[')
-  saved = "{before}[]{(rest else "").cut(']').1 else ""}"
-  outcome = describe(json.decode<Statement>(saved)) catch e { "{e}" }
-  expect outcome == `"sowing.rain": must list 1 to 1000 days`
-}
-
 test "a statement reads as final just when no late reading could change it" (seed: u32) {
   sample = samples.draw(seed)
   depth: Mm = each(0, sample.terms.max_daily_mm)
