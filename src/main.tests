@@ -1,4 +1,4 @@
-// These tests run the real main on a simulated machine.
+// These tests run the real main on one farm's area, on a simulated machine.
 import server/scenarios { CommandResult, run_command, start_command, write_file }
 import ./command_helpers { set_minimum, with_tool }
 import ./examples {
@@ -10,6 +10,17 @@ import ./samples
 import ./units { Mm }
 import ./season
 
+fn printed_for(rows: Str, options: Str = "") -> Text {
+  write_file("rain", rows)
+  outcome = run_command("policy rain --area 1.5 {options}")
+  expect outcome.exit_code == 0
+  outcome.stdout
+}
+
+fn last_line_for(rows: Str) -> Text { printed_for(rows).lines().last() else "" }
+
+// A statement.
+
 test "the example's statement is printed" with scenarios {
   with_tool(() => {
     expect run_command("policy rain --area 1.5") == CommandResult { stdout: example_statement }
@@ -20,6 +31,15 @@ test "a last row of blank cells changes nothing" with scenarios {
   with_tool(() => {
     write_file("rain", example_readings + ",,\n")
     expect run_command("policy rain --area 1.5") == CommandResult { stdout: example_statement }
+  })
+}
+
+test "--area ignores the station, and the last one that's given wins" with scenarios {
+  rows = rows_at("Kadiri", mended_readings)[..30] + rows_at("Gooty", mended_readings)[30..]
+  with_tool(() => {
+    write_file("rain", stations_file(rows))
+    expect run_command("policy rain --area 1.5 --area 2").stdout
+      .ends_with("\nPayout for 2 ha: Rs 32,375.00\n")
   })
 }
 
@@ -56,75 +76,7 @@ test "a season's files give the statement that the library gives" (seed: u32) wi
   })
 }
 
-test "invalid input exits with 1, and prints no statement" with scenarios {
-  with_tool(() => {
-    write_file("rain", example_readings + "2026-06-10,9,9\n")
-    expect run_command("policy rain --area 1") == CommandResult {
-      exit_code: 1,
-      stderr: "monsoon: readings: line 73: 2026-06-10 already has different readings\n",
-    }
-
-    write_file("policy", example_policy.cut_text(`"phases"`).0 + `"phases": []}`)
-    expect run_command("policy rain --area 1") == CommandResult {
-      exit_code: 1,
-      stderr: "monsoon: policy: \"phases\": must list at least one phase\n",
-    }
-  })
-}
-
-test "a missing file or a bad area exits with 2" with scenarios {
-  with_tool(() => {
-    expect run_command("policy x --area 1")
-      == CommandResult { exit_code: 2, stderr: "monsoon: \"x\": no such file or folder\n" }
-    expect run_command("x rain --area 1")
-      == CommandResult { exit_code: 2, stderr: "monsoon: \"x\": no such file or folder\n" }
-    for area in ["", "--area 0", "--area -1", "--area 0.00001", "--area 100000001"] {
-      expect run_command("policy rain {area}").exit_code == 2
-    }
-  })
-}
-
-test "a statement that can't be written exits with 3" with scenarios {
-  with_tool(() => {
-    process = start_command("policy rain --area 1")
-    process.close_output()
-    expect process.wait_for_exit(1m) == 3
-  })
-}
-
-// Changes one character, or cuts the text off there.
-fn damaged(text: Str, position: u16, replacement: Char?) -> Text {
-  at = Int(position) % text.size
-  if replacement is some(c) { "{text[..at]}{c}{text[at + 1..]}" } else { text[..at] }
-}
-
-test "damaged input is refused or settled" (in_policy: Bool, position: u16, replacement: Char?) {
-  policy_json: Text = if in_policy {
-    damaged(example_policy, position, replacement)
-  } else {
-    example_policy
-  }
-
-  readings_csv: Text = if in_policy {
-    example_readings
-  } else {
-    damaged(example_readings, position, replacement)
-  }
-
-  statement = settle(parse_policy(policy_json), parse_readings(readings_csv), 1) catch _ { return }
-  expect statement.payout <= statement.sum_insured
-  heading = if statement.is_provisional() { "Provisional payout" } else { "Payout" }
-  expect describe(statement).contains("\n{heading} for 1 ha")
-}
-
-fn printed_for(rows: Str, options: Str = "") -> Text {
-  write_file("rain", rows)
-  outcome = run_command("policy rain --area 1.5 {options}")
-  expect outcome.exit_code == 0
-  outcome.stdout
-}
-
-fn last_line_for(rows: Str) -> Text { printed_for(rows).lines().last() else "" }
+// Provisional and final payouts.
 
 test "a payout that rests on a missing day is provisional" with scenarios {
   with_tool(() => {
@@ -171,19 +123,50 @@ test "a payout from half a season's file, or last year's, is provisional" with s
   })
 }
 
-test "a policy with a dry spell longer than its phase gets no statement" with scenarios {
-  with_tool(() => {
-    write_file("policy", example_policy.replace(`"from_days": 12`, `"from_days": 30`))
-    expect last_line_for(example_readings)
-      == "Provisional payout for 1.5 ha: Rs 20,381.25 (1 day has no reading)"
+// The backup gauge's days.
 
-    write_file("policy", example_policy.replace(`"from_days": 12`, `"from_days": 31`))
-    expect run_command("policy rain --area 1.5") == CommandResult {
-      exit_code: 1,
-      stderr: "monsoon: policy: \"phases[1]\": must have no dry_spell from_days above its days\n",
-    }
+test "a backup reading that put off sowing is named" with scenarios {
+  rows = mended_readings.replace("06-15,24,24.5", "06-15,NA,10")
+    + june(81).through(june(95)).map(date => "{date},0,0\n").join("")
+  with_tool(() => {
+    text = printed_for(rows)
+    expect text.ends_with("\nPayout for 1.5 ha: Rs 15,300.00\n")
+    expect text.lines()[3..6] == [
+      "No sowing rain was measured by 2026-06-30, so the phases start the next day",
+      "  Backup gauge: 2026-06-15",
+      "",
+    ]
+
+    saved = printed_for(rows, "--json")
+    expect saved.contains(`"sowing":{"date":"2026-06-30","backup":["2026-06-15"],`)
+    expect describe(json.decode_strict<Statement>(saved)) == text
   })
 }
+
+test "the backup's days up to sowing are named before the missing ones" with scenarios {
+  var rows = mended_readings.replace("06-10,0,0", "06-10,,")
+  for start in ["06-11,3,", "06-12,0,", "06-15,24,", "06-16,14,"] {
+    rows = rows.replace(start, "{start.cut(',').0},,")
+  }
+
+  with_tool(() => {
+    text = printed_for(rows)
+    expect text.ends_with("\nProvisional payout for 1.5 ha: Rs 24,281.25 (1 day has no reading)\n")
+    expect text.lines()[3..9] == [
+      "Sowing rain of 45 mm, 2026-06-13 to 2026-06-15",
+      "  Backup gauge: 2026-06-11 to 2026-06-12, 2026-06-15",
+      "  Sowing may have been earlier. No reading: 2026-06-10",
+      "",
+      "Establishment, 2026-06-16 to 2026-07-05                        Rs per ha",
+      "  Backup gauge: 2026-06-16",
+    ]
+
+    expect printed_for(rows, "--json").contains(`"backup":["2026-06-11","2026-06-12","2026-06-15"]`)
+    expect printed_for(example_readings, "--json").contains(`"backup":[]`)
+  })
+}
+
+// A minimum payout.
 
 // What follows the example's season total and the blank line under it.
 fn ending_for(area: Str) -> Text {
@@ -250,6 +233,53 @@ test "a farm that earned nothing gets no minimum" with scenarios {
   })
 }
 
+// Refusals and exit codes.
+
+test "invalid input exits with 1, and prints no statement" with scenarios {
+  with_tool(() => {
+    write_file("rain", example_readings + "2026-06-10,9,9\n")
+    expect run_command("policy rain --area 1") == CommandResult {
+      exit_code: 1,
+      stderr: "monsoon: readings: line 73: 2026-06-10 already has different readings\n",
+    }
+
+    write_file("policy", example_policy.cut_text(`"phases"`).0 + `"phases": []}`)
+    expect run_command("policy rain --area 1") == CommandResult {
+      exit_code: 1,
+      stderr: "monsoon: policy: \"phases\": must list at least one phase\n",
+    }
+  })
+}
+
+test "a policy with a dry spell longer than its phase gets no statement" with scenarios {
+  with_tool(() => {
+    write_file("policy", example_policy.replace(`"from_days": 12`, `"from_days": 30`))
+    expect last_line_for(example_readings)
+      == "Provisional payout for 1.5 ha: Rs 20,381.25 (1 day has no reading)"
+
+    write_file("policy", example_policy.replace(`"from_days": 12`, `"from_days": 31`))
+    expect run_command("policy rain --area 1.5") == CommandResult {
+      exit_code: 1,
+      stderr: "monsoon: policy: \"phases[1]\": must have no dry_spell from_days above its days\n",
+    }
+  })
+}
+
+test "of two downpours that can't be reached, the first one's phase is named" with scenarios {
+  cover = json.parse(example_policy).at("phases").item(2).at("downpour").json()
+  terms = example_policy
+    .replace(`"max_daily_mm": 600`, `"max_daily_mm": 99`)
+    .replace(`"days": 20,`, "\"days\": 20, \"downpour\": {cover},")
+  with_tool(() => {
+    write_file("policy", terms)
+    expect run_command("policy rain --area 1.5") == CommandResult {
+      exit_code: 1,
+      stderr: "monsoon: policy: \"phases[0].downpour\": "
+        + "must have no from_mm above over_days times max_daily_mm\n",
+    }
+  })
+}
+
 test "a policy with a bad minimum gets no statement" with scenarios {
   minimum = each("-1", "1000.005", "100000000.01")
   with_tool(() => {
@@ -282,67 +312,47 @@ test "ditto marks or a remark on two lines refuse the readings" with scenarios {
   })
 }
 
-test "a backup reading that put off sowing is named" with scenarios {
-  rows = mended_readings.replace("06-15,24,24.5", "06-15,NA,10")
-    + june(81).through(june(95)).map(date => "{date},0,0\n").join("")
-  with_tool(() => {
-    text = printed_for(rows)
-    expect text.ends_with("\nPayout for 1.5 ha: Rs 15,300.00\n")
-    expect text.lines()[3..6] == [
-      "No sowing rain was measured by 2026-06-30, so the phases start the next day",
-      "  Backup gauge: 2026-06-15",
-      "",
-    ]
-
-    saved = printed_for(rows, "--json")
-    expect saved.contains(`"sowing":{"date":"2026-06-30","backup":["2026-06-15"],`)
-    expect describe(json.decode_strict<Statement>(saved)) == text
-  })
+// Changes one character, or cuts the text off there.
+fn damaged(text: Str, position: u16, replacement: Char?) -> Text {
+  at = Int(position) % text.size
+  if replacement is some(c) { "{text[..at]}{c}{text[at + 1..]}" } else { text[..at] }
 }
 
-test "the backup's days up to sowing are named before the missing ones" with scenarios {
-  var rows = mended_readings.replace("06-10,0,0", "06-10,,")
-  for start in ["06-11,3,", "06-12,0,", "06-15,24,", "06-16,14,"] {
-    rows = rows.replace(start, "{start.cut(',').0},,")
+test "damaged input is refused or settled" (in_policy: Bool, position: u16, replacement: Char?) {
+  policy_json: Text = if in_policy {
+    damaged(example_policy, position, replacement)
+  } else {
+    example_policy
   }
 
-  with_tool(() => {
-    text = printed_for(rows)
-    expect text.ends_with("\nProvisional payout for 1.5 ha: Rs 24,281.25 (1 day has no reading)\n")
-    expect text.lines()[3..9] == [
-      "Sowing rain of 45 mm, 2026-06-13 to 2026-06-15",
-      "  Backup gauge: 2026-06-11 to 2026-06-12, 2026-06-15",
-      "  Sowing may have been earlier. No reading: 2026-06-10",
-      "",
-      "Establishment, 2026-06-16 to 2026-07-05                        Rs per ha",
-      "  Backup gauge: 2026-06-16",
-    ]
+  readings_csv: Text = if in_policy {
+    example_readings
+  } else {
+    damaged(example_readings, position, replacement)
+  }
 
-    expect printed_for(rows, "--json").contains(`"backup":["2026-06-11","2026-06-12","2026-06-15"]`)
-    expect printed_for(example_readings, "--json").contains(`"backup":[]`)
-  })
+  statement = settle(parse_policy(policy_json), parse_readings(readings_csv), 1) catch _ { return }
+  expect statement.payout <= statement.sum_insured
+  heading = if statement.is_provisional() { "Provisional payout" } else { "Payout" }
+  expect describe(statement).contains("\n{heading} for 1 ha")
 }
 
-test "--area ignores the station, and the last one that's given wins" with scenarios {
-  rows = rows_at("Kadiri", mended_readings)[..30] + rows_at("Gooty", mended_readings)[30..]
+test "a missing file or a bad area exits with 2" with scenarios {
   with_tool(() => {
-    write_file("rain", stations_file(rows))
-    expect run_command("policy rain --area 1.5 --area 2").stdout
-      .ends_with("\nPayout for 2 ha: Rs 32,375.00\n")
-  })
-}
-
-test "of two downpours that can't be reached, the first one's phase is named" with scenarios {
-  cover = json.parse(example_policy).at("phases").item(2).at("downpour").json()
-  terms = example_policy
-    .replace(`"max_daily_mm": 600`, `"max_daily_mm": 99`)
-    .replace(`"days": 20,`, "\"days\": 20, \"downpour\": {cover},")
-  with_tool(() => {
-    write_file("policy", terms)
-    expect run_command("policy rain --area 1.5") == CommandResult {
-      exit_code: 1,
-      stderr: "monsoon: policy: \"phases[0].downpour\": "
-        + "must have no from_mm above over_days times max_daily_mm\n",
+    expect run_command("policy x --area 1")
+      == CommandResult { exit_code: 2, stderr: "monsoon: \"x\": no such file or folder\n" }
+    expect run_command("x rain --area 1")
+      == CommandResult { exit_code: 2, stderr: "monsoon: \"x\": no such file or folder\n" }
+    for area in ["", "--area 0", "--area -1", "--area 0.00001", "--area 100000001"] {
+      expect run_command("policy rain {area}").exit_code == 2
     }
+  })
+}
+
+test "a statement that can't be written exits with 3" with scenarios {
+  with_tool(() => {
+    process = start_command("policy rain --area 1")
+    process.close_output()
+    expect process.wait_for_exit(1m) == 3
   })
 }
