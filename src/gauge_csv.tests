@@ -3,7 +3,12 @@ import ./remarks { Remark, with_remark, with_remarks }
 
 fn rows(text: Str) -> Readings { parse_readings("date,main_mm,backup_mm\n{text}") }
 
-fn main_cell(written: Str) -> Mm? { rows("2026-06-01,{written},7")[june(1)].main }
+fn complaint(text: Str) -> Text {
+  _ = parse_readings(text) catch e { return "{e}" }
+  "accepted"
+}
+
+// Rows and columns.
 
 test "rows and columns may come in any order, with spaces and other columns" {
   expect parse_readings(
@@ -15,34 +20,9 @@ test "rows and columns may come in any order, with spaces and other columns" {
     ])
 }
 
-test "a blank or a mark such as NA is no reading" {
-  expect main_cell(each("", " ", "NA", "n/a", "-", "NaN", "ERR")) is none
-}
-
-test "nil and a trace are readings of zero" {
-  expect main_cell(each("0", "0.0", "0.000", "NIL", "T", "tr", "Trace")) == 0
-}
-
-test "a number that can't be read exactly is refused" {
-  expect main_cell(
-    each("1O", "12mm", "\"12,5\"", "2.499", "१२", "99999999999999999999")
-  ) fails ReadingsError { line: 2, reason: :bad_number(:main_mm) }
-}
-
 test "a date may repeat only with the same readings" {
   expect rows("2026-06-01,1,\n2026-06-01,1.0,NA").size == 1
   expect rows("2026-06-01,1,\n2026-06-01,2,") fails ReadingsError { line: 3, reason: :conflict(_) }
-}
-
-test "a malformed file is refused at its line" {
-  expect rows("2026-06-31,1,1") fails ReadingsError { line: 2, reason: :bad_date }
-  expect rows("2026-06-01,1,1\n2026-06-02,1") fails ReadingsError { line: 3, reason: :not_csv(_) }
-  expect parse_readings("date,main_mm\n") fails ReadingsError {
-    line: 1,
-    reason: :no_column(:backup_mm),
-  }
-
-  expect parse_readings("") fails ReadingsError { line: 1, reason: :no_column(:date) }
 }
 
 test "a row whose cells are all blank is skipped, wherever it is and however many it has" {
@@ -58,9 +38,15 @@ test "a skipped row keeps its line, and a row with any cell filled isn't skipped
   expect parse_readings(",,\n,,\n") fails ReadingsError { line: 1, reason: :no_column(:date) }
 }
 
-fn complaint(text: Str) -> Text {
-  _ = parse_readings(text) catch e { return "{e}" }
-  "accepted"
+test "a malformed file is refused at its line" {
+  expect rows("2026-06-31,1,1") fails ReadingsError { line: 2, reason: :bad_date }
+  expect rows("2026-06-01,1,1\n2026-06-02,1") fails ReadingsError { line: 3, reason: :not_csv(_) }
+  expect parse_readings("date,main_mm\n") fails ReadingsError {
+    line: 1,
+    reason: :no_column(:backup_mm),
+  }
+
+  expect parse_readings("") fails ReadingsError { line: 1, reason: :no_column(:date) }
 }
 
 test "a refusal says where the fault is, and what to mend" {
@@ -93,9 +79,57 @@ test "a column can't be given twice, since either might be the gauge's" {
     == "line 1: two columns have the same name"
 }
 
+// What a reading may be.
+
+fn main_cell(written: Str) -> Mm? { rows("2026-06-01,{written},7")[june(1)].main }
+
+test "nil and a trace are readings of zero" {
+  expect main_cell(each("0", "0.0", "0.000", "NIL", "T", "tr", "Trace")) == 0
+}
+
+test "a blank or a mark such as NA is no reading" {
+  expect main_cell(each("", " ", "NA", "n/a", "-", "NaN", "ERR")) is none
+}
+
+const lost_words: List<Text> = [
+  "NA", "N/A", "#N/A", "NaN", "null", "ND", "NR", "M", "missing", "no data", "ERR", "error",
+]
+
+test "each mark that README.md gives for a lost reading is one" {
+  expect main_cell(each(lost_words + ["N.A.", "--", "***", "?", ".", "-."])) is none
+}
+
+test "a number that can't be read exactly is refused" {
+  expect main_cell(
+    each("1O", "12mm", "\"12,5\"", "2.499", "१२", "99999999999999999999")
+  ) fails ReadingsError { line: 2, reason: :bad_number(:main_mm) }
+}
+
 test "a mark outside ASCII is refused, since it may be a number in another script" {
   expect main_cell(each("—", "शून्य")) fails ReadingsError { line: 2, reason: :bad_number(:main_mm) }
 }
+
+test "a measurement in letters isn't taken for a lost reading" {
+  expect main_cell(each("Tr.", "Nil.")) == 0
+  expect main_cell(each("O", "lO", "zero", "no rain", "-do-")) fails ReadingsError {
+    line: 2,
+    reason: :bad_number(:main_mm),
+  }
+}
+
+type Printable = u8 where ' ' <= it <= '~'
+
+test "nothing else takes a day from its gauge" (typed: List<Printable>) {
+  written = typed.map(byte => "{Char(byte)}").join("")
+  found = main_cell("\"{written.replace("\"", "\"\"")}\"") catch _ { return }
+  if found is none {
+    word = written.trim().replace(".", "")
+    expect word.trim_chars(ascii_set("-*?")).is_empty()
+      or lost_words.any(lost => lost.equals_no_case_ascii(word))
+  }
+}
+
+// A row is one line.
 
 test "ditto marks can't swallow a row" {
   text = """
@@ -134,35 +168,42 @@ test "a file that's accepted gives each day its own row" (at: Position, remarks:
   expect readings == written
 }
 
-test "a measurement in letters isn't taken for a lost reading" {
-  expect main_cell(each("Tr.", "Nil.")) == 0
-  expect main_cell(each("O", "lO", "zero", "no rain", "-do-")) fails ReadingsError {
-    line: 2,
-    reason: :bad_number(:main_mm),
+test "each line of readings is read just as it would be alone" (
+  places: [Position; 3],
+  remarks: [[Remark; 3]; 3],
+) {
+  header = with_remarks(["date", "main_mm", "backup_mm"], places, [:blank; 3])
+  var body = ""
+  for at, own in remarks {
+    body += "{with_remarks(["{june(at)}", "{at}", "7"], places, own)}\n"
   }
-}
 
-const lost_words: List<Text> = [
-  "NA", "N/A", "#N/A", "NaN", "null", "ND", "NR", "M", "missing", "no data", "ERR", "error",
-]
+  var readings = Readings()
+  for at, line in body.lines() {
+    alone = parse_readings("{header}\n{line}\n") catch e {
+      expect complaint("{header}\n{body}") == "{ReadingsError { ..e, line: at + 2 }}"
+      return
+    }
 
-test "each mark that README.md gives for a lost reading is one" {
-  expect main_cell(each(lost_words + ["N.A.", "--", "***", "?", ".", "-."])) is none
-}
-
-type Printable = u8 where ' ' <= it <= '~'
-
-test "nothing else takes a day from its gauge" (typed: List<Printable>) {
-  written = typed.map(byte => "{Char(byte)}").join("")
-  found = main_cell("\"{written.replace("\"", "\"\"")}\"") catch _ { return }
-  if found is none {
-    word = written.trim().replace(".", "")
-    expect word.trim_chars(ascii_set("-*?")).is_empty()
-      or lost_words.any(lost => lost.equals_no_case_ascii(word))
+    expect alone.size == 1
+    for date, report in alone { readings[date] = report }
   }
+
+  expect parse_readings("{header}\n{body}") == readings
 }
+
+// Many stations.
 
 fn station_rows(text: Str) -> Stations { parse_stations("station,date,main_mm,backup_mm\n{text}") }
+
+test "only a file for many stations needs the column station" {
+  expect parse_stations("date,main_mm,backup_mm\n") fails ReadingsError {
+    line: 1,
+    reason: :no_column(:station),
+  }
+
+  expect parse_readings("station,date,main_mm,backup_mm\n,2026-06-01,1,") == rows("2026-06-01,1,")
+}
 
 test "each station has its own rows, however its name is spelled" {
   expect station_rows("Gooty,2026-06-01,1,\nKadiri,2026-06-01,2,\n,,,\n GOOTY ,2026-06-02,3,")
@@ -203,15 +244,6 @@ test "any other fault refuses the file, even at a station that is already faulty
   panic("the file was accepted")
 }
 
-test "only a file for many stations needs the column station" {
-  expect parse_stations("date,main_mm,backup_mm\n") fails ReadingsError {
-    line: 1,
-    reason: :no_column(:station),
-  }
-
-  expect parse_readings("station,date,main_mm,backup_mm\n,2026-06-01,1,") == rows("2026-06-01,1,")
-}
-
 type Few = Int where 1 <= it <= 3
 data StationRow { station: Few, day: Few, reading: Few }
 
@@ -234,29 +266,7 @@ test "a station is read just as a file of its own rows would be" (written: List<
   }
 }
 
-test "each line of readings is read just as it would be alone" (
-  places: [Position; 3],
-  remarks: [[Remark; 3]; 3],
-) {
-  header = with_remarks(["date", "main_mm", "backup_mm"], places, [:blank; 3])
-  var body = ""
-  for at, own in remarks {
-    body += "{with_remarks(["{june(at)}", "{at}", "7"], places, own)}\n"
-  }
-
-  var readings = Readings()
-  for at, line in body.lines() {
-    alone = parse_readings("{header}\n{line}\n") catch e {
-      expect complaint("{header}\n{body}") == "{ReadingsError { ..e, line: at + 2 }}"
-      return
-    }
-
-    expect alone.size == 1
-    for date, report in alone { readings[date] = report }
-  }
-
-  expect parse_readings("{header}\n{body}") == readings
-}
+// Files that are joined end to end.
 
 type HeaderStyle = plain | capitals | spaced | quoted
 

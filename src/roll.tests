@@ -7,6 +7,8 @@ fn complaint(text: Str) -> Text {
   "accepted"
 }
 
+// Rows and columns.
+
 test "columns may come in any order, with spaces, other columns and blank rows" {
   expect parse_roll(
     "\u{feff}Paid, Station ,village,farm,area_ha\r\n,Kadiri,x,F2,1.50\r\n,,,\r\n 7.5 , gooty ,, F1 ,2"
@@ -17,30 +19,18 @@ test "columns may come in any order, with spaces, other columns and blank rows" 
     ]
 }
 
-test "a roll may have no farms" { expect rows(each("", ",,,\n")).is_empty() }
-
-test "a row may be of any length" { expect rows("{"F".repeat(2_000_000)},A,1,").size == 1 }
-
-test "a file that's cut off inside a quote is refused for that" {
-  expect complaint("\"farm") == "line 1: a quote isn't closed"
-}
-
 test "each of the four columns is needed" {
   column = each(RollColumn.all)
   expect complaint("farm,station,area_ha,paid\n".replace(column.name, "other"))
     == "line 1: there is no column named {column.name}"
 }
 
-test "an area is refused just where --area would refuse it" {
-  expect rows("F1,A,0.0001,\nF2,A,100000000,").map(farm => farm.area_ha) == [0.0001, 100_000_000]
-  area = each("", "0", "-1", "0.00001", "100000000.0001", "1 ha")
-  expect rows("F1,A,{area},") fails RollError { line: 2, reason: :bad_area }
-}
+test "a roll may have no farms" { expect rows(each("", ",,,\n")).is_empty() }
 
-test "paid is an exact amount that isn't negative" {
-  expect rows("F1,A,1,0\nF2,A,1,1.500").map(farm => farm.paid) == [0, 1.5]
-  paid = each("-1", "-0.01", "1.005", "NA", "-", "Rs 5", `"6,281.25"`, "99999999999999999999")
-  expect rows("F1,A,1,{paid}") fails RollError { line: 2, reason: :bad_paid }
+test "a row may be of any length" { expect rows("{"F".repeat(2_000_000)},A,1,").size == 1 }
+
+test "a file that's cut off inside a quote is refused for that" {
+  expect complaint("\"farm") == "line 1: a quote isn't closed"
 }
 
 test "a refusal says where the fault is, and what to mend" {
@@ -57,6 +47,20 @@ test "a refusal says where the fault is, and what to mend" {
   expect complaint("farm,station,area_ha,paid\nF1,A,1,\n,,,\n{row}") == "line 4: {why}"
 }
 
+// What a farm may be.
+
+test "an area is refused just where --area would refuse it" {
+  expect rows("F1,A,0.0001,\nF2,A,100000000,").map(farm => farm.area_ha) == [0.0001, 100_000_000]
+  area = each("", "0", "-1", "0.00001", "100000000.0001", "1 ha")
+  expect rows("F1,A,{area},") fails RollError { line: 2, reason: :bad_area }
+}
+
+test "paid is an exact amount that isn't negative" {
+  expect rows("F1,A,1,0\nF2,A,1,1.500").map(farm => farm.paid) == [0, 1.5]
+  paid = each("-1", "-0.01", "1.005", "NA", "-", "Rs 5", `"6,281.25"`, "99999999999999999999")
+  expect rows("F1,A,1,{paid}") fails RollError { line: 2, reason: :bad_paid }
+}
+
 test "a roll that's built in code can't repeat a farm either" {
   farm = Farm { name: "F1", station: "A", area_ha: 1 }
   expect Roll.of([farm, Farm { ..farm, name: "F2" }]) is not none
@@ -65,6 +69,17 @@ test "a roll that's built in code can't repeat a farm either" {
 
 test "a farm that's built in code can't have a line break in its name or station" {
   expect Name.of(each("Rao\nK", "Rao\rK", "Rao K\n")) is none
+}
+
+// A row is one line.
+
+test "a line break in any cell refuses a roll, even in the header or a blank row" {
+  var lines: List<Text> = ["farm,station,area_ha,paid,note", "F1,A,1,,", ",,,,", "F2,A,1,5,ok"]
+  (row, column) = (each(0..4), each(0..5))
+  var cells = lines[row].split(',').map(cell => Text(cell))
+  cells[column] = "\"{cells[column]}{each("\n", "\r\n", "\r")}\""
+  lines[row] = cells.join(",")
+  expect complaint(lines.join("\n")) == "{RollError { line: row + 1, reason: :joined_rows }}"
 }
 
 // Where a remark may go among the four columns.
@@ -108,13 +123,4 @@ test "each line of a roll is read just as it would be alone" (
   }
 
   expect parse_roll("{header}\n{body}") == farms
-}
-
-test "a line break in any cell refuses a roll, even in the header or a blank row" {
-  var lines: List<Text> = ["farm,station,area_ha,paid,note", "F1,A,1,,", ",,,,", "F2,A,1,5,ok"]
-  (row, column) = (each(0..4), each(0..5))
-  var cells = lines[row].split(',').map(cell => Text(cell))
-  cells[column] = "\"{cells[column]}{each("\n", "\r\n", "\r")}\""
-  lines[row] = cells.join(",")
-  expect complaint(lines.join("\n")) == "{RollError { line: row + 1, reason: :joined_rows }}"
 }

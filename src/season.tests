@@ -40,6 +40,8 @@ fn dates(statement: Statement) -> List<List<Date>> {
   statement.phases.map(phase => phase.days.map(day => day.date))
 }
 
+// Sowing and phases.
+
 test "phases follow one another from the day after sowing rain" {
   expect dates(settle(sample, main_gauge([20]), 1))
     == [june(2).through(june(4)), june(5).through(june(7))]
@@ -58,16 +60,6 @@ test "in the sowing window too, the backup gauge counts only when the main one c
   expect settle(sample, readings, 1).sowing.date == june(sown)
 }
 
-test "a drought pays as far as the season's cap or the sum insured, whichever is less" {
-  (season_cap_per_ha, payout): (Rate?, Rupees) = each((none, 2500), (800, 2000), (9000, 2500))
-  statement = settle(Policy { ..sample, season_cap_per_ha }, main_gauge([0; 8]), 2.5)
-  expect statement.due_per_ha == 1400
-  expect statement.sum_insured == 2500
-  expect statement.payout == payout
-}
-
-test "a season with no readings pays nothing" { expect settle(sample, Readings(), 2.5).payout == 0 }
-
 test "no spell or burst reaches across two phases" {
   edge: Mm = each(0, 60)
   expect settle(sample, main_gauge([20, 30, 9, edge, edge, 9, 30]), 1).payout == 0
@@ -80,11 +72,52 @@ test "the backup gauge can complete a dry spell, but not break one" {
   expect outline(settle(sample, readings, 1).phases[0].dry_spells) == [(3, 4, 500)]
 }
 
+// The payout.
+
+test "a drought pays as far as the season's cap or the sum insured, whichever is less" {
+  (season_cap_per_ha, payout): (Rate?, Rupees) = each((none, 2500), (800, 2000), (9000, 2500))
+  statement = settle(Policy { ..sample, season_cap_per_ha }, main_gauge([0; 8]), 2.5)
+  expect statement.due_per_ha == 1400
+  expect statement.sum_insured == 2500
+  expect statement.payout == payout
+}
+
+test "a season with no readings pays nothing" { expect settle(sample, Readings(), 2.5).payout == 0 }
+
 test "the area is applied to the nearest paisa, up to the largest there is" {
   expect for_area(50, 0.0001) == 0.01
   expect for_area(49.99, 0.0001) == 0
   expect for_area(100_000_000, 100_000_000) == 10_000_000_000_000_000
 }
+
+// A minimum payout.
+
+test "a payout under the minimum is topped up to it, and no other is" {
+  (minimum_payout, top_up): (Rate, Rupees) =
+    each((0, 0), (59.99, 0), (60, 0), (60.01, 0.01), (500, 440))
+  statement = settle(Policy { ..sample, minimum_payout }, main_gauge([20, 9, 9, 9, 9, 9, 9]), 1)
+  expect statement.paid_per_ha == 60
+  expect statement.top_up == top_up and statement.payout == 60 + top_up
+}
+
+test "a payout that rounds to 0.00 isn't topped up" {
+  (area, payout): (Area, Rupees) = each((0.0001, 0), (0.0002, 0.05))
+  terms = Policy { ..sample, minimum_payout: 0.05 }
+  statement = settle(terms, main_gauge([20, 9, 9, 9, 10, 10, 10]), area)
+  expect statement.paid_per_ha == 30
+  expect statement.payout == payout and statement.assured() == payout
+}
+
+test "a top-up stops at the season's cap or the sum insured, whichever is less" {
+  (season_cap_per_ha, payout): (Rate?, Rupees) = each((none, 500), (800, 400), (9000, 500), (0, 0))
+  terms = Policy { ..sample, season_cap_per_ha, minimum_payout: 600 }
+  statement = settle(terms, main_gauge([20, 9, 9, 9]), 0.5)
+  expect statement.sum_insured == 500
+  expect statement.payout == payout and statement.assured() == payout
+  expect json.decode_strict<Statement>(json.encode(statement)).assured() == payout
+}
+
+// Missing days and the assured amount.
 
 test "a missing day in the sowing window counts only up to the sowing date" {
   terms = Policy { ..sample, sowing: sowing.SowingRule { ..sample.sowing, closes: june(9) } }
@@ -113,29 +146,4 @@ test "nothing is assured if a day is missing up to and including the sowing date
   readings[june(each(1, 2))] = Report { main: none, backup: none }
   expect settle(sample, readings, 1).payout == 1000
   expect settle(sample, readings, 1).assured() == 0
-}
-
-test "a payout under the minimum is topped up to it, and no other is" {
-  (minimum_payout, top_up): (Rate, Rupees) =
-    each((0, 0), (59.99, 0), (60, 0), (60.01, 0.01), (500, 440))
-  statement = settle(Policy { ..sample, minimum_payout }, main_gauge([20, 9, 9, 9, 9, 9, 9]), 1)
-  expect statement.paid_per_ha == 60
-  expect statement.top_up == top_up and statement.payout == 60 + top_up
-}
-
-test "a payout that rounds to 0.00 isn't topped up" {
-  (area, payout): (Area, Rupees) = each((0.0001, 0), (0.0002, 0.05))
-  terms = Policy { ..sample, minimum_payout: 0.05 }
-  statement = settle(terms, main_gauge([20, 9, 9, 9, 10, 10, 10]), area)
-  expect statement.paid_per_ha == 30
-  expect statement.payout == payout and statement.assured() == payout
-}
-
-test "a top-up stops at the season's cap or the sum insured, whichever is less" {
-  (season_cap_per_ha, payout): (Rate?, Rupees) = each((none, 500), (800, 400), (9000, 500), (0, 0))
-  terms = Policy { ..sample, season_cap_per_ha, minimum_payout: 600 }
-  statement = settle(terms, main_gauge([20, 9, 9, 9]), 0.5)
-  expect statement.sum_insured == 500
-  expect statement.payout == payout and statement.assured() == payout
-  expect json.decode_strict<Statement>(json.encode(statement)).assured() == payout
 }

@@ -28,6 +28,13 @@ test "a sowing date that rests on missing readings says so" {
   expect lines[4] == "  Sowing rain may have been missed. No reading: 2026-06-10 to 2026-06-30"
 }
 
+test "a missing reading on the sowing window's last day isn't shown as a dry day" {
+  var drought = Map.of(june(1).through(june(120)), date => (date, Report { main: 0, backup: none }))
+  drought[june(30)] = Report { main: none, backup: none }
+  expect describe(settle(parse_policy(example_policy), drought, 1))
+    .contains("No reading: 2026-06-30")
+}
+
 test "a name can't add a line to the statement" {
   terms = Policy { ..parse_policy(example_policy), name: "A\nPayout\nProvisional payout" }
   text = describe(settle(terms, Readings(), 1))
@@ -176,13 +183,6 @@ test "the text gives every payment with its days, and nothing else" (seed: u32) 
   }
 
   expect read_line(payout else "").numbers == [statement.payout.units]
-}
-
-test "a missing reading on the sowing window's last day isn't shown as a dry day" {
-  var drought = Map.of(june(1).through(june(120)), date => (date, Report { main: 0, backup: none }))
-  drought[june(30)] = Report { main: none, backup: none }
-  expect describe(settle(parse_policy(example_policy), drought, 1))
-    .contains("No reading: 2026-06-30")
 }
 
 test "a statement reads as final just when no late reading could change it" (seed: u32) {
