@@ -19,6 +19,7 @@ import ./src/season
 import ./src/shortfall
 import ./src/sowing
 import ./src/statement_text
+import ./src/statements
 import ./src/units
 
 // Reads a policy from JSON.
@@ -120,7 +121,7 @@ pub type Reason = gauge_csv.Reason
 pub type Column = gauge_csv.Column
 
 // A statement.
-pub type Statement = season.Statement
+pub type Statement = statements.Statement
 pub type Sowing = sowing.Sowing
 pub type PhaseStatement = phases.PhaseStatement
 pub type Shortfall = shortfall.Shortfall

@@ -8,7 +8,6 @@ import ./gauges { Readings }
 import ./helpers { june }
 import ./samples
 import ./units { Mm }
-import ./season
 
 fn printed_for(rows: Str, options: Str = "") -> Text {
   write_file("rain", rows)
@@ -49,7 +48,7 @@ test "the JSON statement has the reading of each day that it cites" with scenari
     expect printed.contains(
       `"downpours":[{"offset":4,"days":[{"date":"2026-08-09","rain":{"backup":74.00}},`
     )
-    expect json.decode<season.Statement>(printed).payout == 24_281.25
+    expect json.decode<Statement>(printed).payout == 24_281.25
   })
 }
 
@@ -71,7 +70,7 @@ test "a season's files give the statement that the library gives" (seed: u32) wi
     command = "policy rain --area {sample.area}"
     expect run_command(command) == CommandResult { stdout: describe(statement) }
     saved = run_command("{command} --json").stdout
-    expect json.decode_strict<season.Statement>(saved) == statement
+    expect json.decode_strict<Statement>(saved) == statement
     expect json.parse(saved).at("provisional").bool() == statement.is_provisional()
   })
 }

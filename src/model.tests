@@ -10,9 +10,10 @@ import ./phases { Phase, PhaseStatement }
 import ./policy { Policy }
 import ./samples
 import ./scales { Band, Step }
-import ./season { Statement, settle }
+import ./season { settle }
 import ./shortfall { Shortfall, ShortfallCover }
 import ./sowing { Sowing, SowingRule }
+import ./statements { Statement }
 import ./units { Area, Hectares, Mm, Rupees }
 
 fn model_day(terms: Policy, readings: Readings, date: Date) -> Day {

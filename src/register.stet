@@ -2,12 +2,14 @@
 part proofs/register
 
 import json { Json }
+import ./farm_amounts { for_area, minimum_for, topped_up }
 import ./gauge_csv { ReadingsError, Stations }
 import ./gauges { Readings }
 import ./names { Name, NameKey, name_key }
 import ./policy { Policy }
 import ./roll { Farm, Roll }
-import ./season { Statement, for_area, minimum_for, settle, topped_up }
+import ./season { settle }
+import ./statements { Statement }
 import ./units { Amount, Area, Rate }
 
 pub data Register {

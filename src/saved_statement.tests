@@ -3,7 +3,7 @@ import json
 import ./examples { example_policy, example_readings }
 import ./gauge_csv { parse_readings }
 import ./policy { Policy, parse_policy }
-import ./season { Statement, settle }
+import ./season { settle }
 import ./statement_text { describe }
 
 test "a saved statement keeps its topped-up assured amount" {

@@ -1,127 +1,14 @@
 // Settles a season. This is the library's main call.
 part proofs/season
 
-import json { Json }
 import time { Date }
+import ./farm_amounts { exact_paise, for_area, minimum_for, paise_minimum, paise_top_up, topped_up }
 import ./gauges { Readings, days_from, rain_on }
 import ./phases { Phase, PhaseStatement }
 import ./policy { Policy }
-import ./sowing { Sowing }
-import ./units { Amount, Area, Rate, Rupees }
-
-pub data Statement {
-  policy: Text,
-  area_ha: Area,
-  sum_insured: Amount,
-  sowing: Sowing,
-  phases: List<PhaseStatement>,
-  due_per_ha: Amount,  // This is after the phases' caps, and before the season's.
-  paid_per_ha: Rate,
-  // It's kept even with no top-up, since the assured amount may need one.
-  farm_minimum: Amount = 0,
-  top_up: Amount = 0,
-  payout: Amount,  // This includes the top-up.
-}
-
-// The days with no reading, in the sowing window up to the sowing date and in the phases.
-pub fn Statement.missing_day_count(self) -> Int {
-  @sowing.missing.size + @phases.sum(phase => phase.days.count(day => day.rain is :missing))
-}
-
-// Whether the payout may still go up or down, once the missing readings are supplied.
-pub fn Statement.is_provisional(self) -> Bool {
-  claim never panics
-  claim result
-    == (not @sowing.missing.is_empty() or any phase in @phases {
-      any day in phase.days { day.rain is :missing }
-    })
-
-  @missing_day_count() > 0
-}
-
-// What the season pays for each hectare, whatever is supplied for its missing days. A gap before
-// sowing could move every phase, so then nothing is certain.
-pub fn Statement.assured_per_ha(self) -> Rate {
-  claim never panics
-  claim result.units
-    == if @sowing.missing.is_empty() { min(paise_complete(@phases), @paid_per_ha.units) } else { 0 }
-
-  if not @sowing.missing.is_empty() { return 0 }
-
-  // These phases are a part of the season, so they reach its cap only if `paid_per_ha` has.
-  var assured: Rate = 0
-  for phase in @phases {
-    assured = min(assured + phase.assured_per_ha(), @paid_per_ha)
-  }
-
-  assured
-}
-
-// What the phases with no missing day pay.
-spec fn paise_complete(assessed: [PhaseStatement]) -> Int {
-  assessed.sum(phase => paise_if_complete(phase))
-}
-
-spec fn paise_if_complete(phase: PhaseStatement) -> Int {
-  if every day in phase.days { day.rain is not :missing } { phase.paid_per_ha.units } else { 0 }
-}
-
-// The part of the payout that is already certain. On a final statement, that's all of it.
-pub fn Statement.assured(self) -> Amount {
-  claim never panics
-
-  topped_up(for_area(@assured_per_ha(), @area_ha), @farm_minimum)
-}
-
-// A statement as it's written in JSON.
-data SavedStatement {
-  policy: Text,
-  area_ha: Area,
-  sum_insured: Amount,
-  sowing: Sowing,
-  phases: List<PhaseStatement>,
-  due_per_ha: Amount,
-  paid_per_ha: Rate,
-  farm_minimum: Amount = 0,  // Older statements lack this and `top_up`.
-  top_up: Amount = 0,
-  payout: Amount,
-  provisional: Bool?,  // Older statements lack this, so one that's read is judged by its days.
-}
-
-pub SavedStatement is Json
-
-pub Statement is StandIn {
-  fn stand_in(self) -> SavedStatement {
-    SavedStatement {
-      policy: @policy,
-      area_ha: @area_ha,
-      sum_insured: @sum_insured,
-      sowing: @sowing,
-      phases: @phases,
-      due_per_ha: @due_per_ha,
-      paid_per_ha: @paid_per_ha,
-      farm_minimum: @farm_minimum,
-      top_up: @top_up,
-      payout: @payout,
-      provisional: @is_provisional(),
-    }
-  }
-
-  fn from_stand_in(take saved: SavedStatement) -> Statement? {
-    Statement {
-      policy: take saved.policy,
-      area_ha: saved.area_ha,
-      sum_insured: saved.sum_insured,
-      sowing: take saved.sowing,
-      phases: take saved.phases,
-      due_per_ha: saved.due_per_ha,
-      paid_per_ha: saved.paid_per_ha,
-      farm_minimum: saved.farm_minimum,
-      top_up: saved.top_up,
-      payout: saved.payout,
-    }
-  }
-}
+import ./sowing
+import ./statements { Statement, paise_complete, paise_if_complete }
+import ./units { Area, Rupees }
 
 pub fn settle(terms: Policy, readings: Readings, area: Area) -> Statement {
   // Every valid policy gets a statement, whatever the readings are.
@@ -290,38 +177,4 @@ fn assess_phases(terms: Policy, readings: Readings, first_day: Int) -> List<Phas
   }
 
   assessed
-}
-
-spec fn exact_paise(paise_per_ha: Int, area: Area) -> Int {
-  (paise_per_ha * area.units + 5000) / 10_000
-}
-
-pub fn for_area(rate: Rate, area: Area) -> Amount {
-  claim result.units == exact_paise(rate.units, area)
-
-  rate.mul(area, :half_up) else panic("the units' limits keep this small")
-}
-
-spec fn paise_minimum(terms: Policy, area: Area) -> Int {
-  insured = min(terms.minimum_payout.units, exact_paise(terms.sum_insured_per_ha.units, area))
-  if terms.season_cap_per_ha is some(cap) {
-    min(insured, exact_paise(cap.units, area))
-  } else {
-    insured
-  }
-}
-
-spec fn paise_top_up(terms: Policy, area: Area, paise_earned: Int) -> Int {
-  if paise_earned == 0 { 0 } else { max(paise_minimum(terms, area) - paise_earned, 0) }
-}
-
-// The policy's minimum, as far as a farm's sum insured and the season's cap leave room for it.
-pub fn minimum_for(terms: Policy, area: Area) -> Amount {
-  claim result.units == paise_minimum(terms, area)
-
-  min(terms.minimum_payout, for_area(terms.limit_per_ha(), area))
-}
-
-pub fn topped_up(earned: Amount, minimum: Amount) -> Amount {
-  if 0 < earned < minimum { minimum } else { earned }
 }

@@ -7,7 +7,7 @@ import ./helpers { june, outline }
 import ./phases { Phase }
 import ./scales { Band, Step }
 import ./shortfall { ShortfallCover }
-import ./units { Mm }
+import ./units { Mm, Rate }
 
 const short_phase = Phase {
   name: "Growth",
@@ -83,12 +83,6 @@ test "a drought pays as far as the season's cap or the sum insured, whichever is
 }
 
 test "a season with no readings pays nothing" { expect settle(sample, Readings(), 2.5).payout == 0 }
-
-test "the area is applied to the nearest paisa, up to the largest there is" {
-  expect for_area(50, 0.0001) == 0.01
-  expect for_area(49.99, 0.0001) == 0
-  expect for_area(100_000_000, 100_000_000) == 10_000_000_000_000_000
-}
 
 // A minimum payout.
 

@@ -3,9 +3,9 @@ import printf
 import time { Date }
 import ./gauges { Day, backup_dates, measured_rain, missing_dates }
 import ./phases { PhaseStatement }
-import ./season { Statement }
 import ./shortfall { Shortfall }
 import ./sowing { Sowing }
+import ./statements { Statement }
 import ./units { Mm, Rupees }
 
 pub fn describe(statement: Statement) -> Text {

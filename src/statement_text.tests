@@ -1,5 +1,6 @@
 import json
 import ./examples { example_policy, example_readings, example_statement }
+import ./farm_amounts { for_area }
 import ./gauge_csv { parse_readings }
 import ./gauges { Readings, Report }
 import ./helpers { june }
@@ -160,7 +161,7 @@ test "the text gives every payment with its days, and nothing else" (seed: u32) 
   var body = sowing_lines(statement.sowing)
   for at, phase in statement.phases { body += phase_lines(phase, at + 1) }
   body += total_lines("Season total", statement.due_per_ha, statement.paid_per_ha)
-  earned = season.for_area(statement.paid_per_ha, sample.area)
+  earned = for_area(statement.paid_per_ha, sample.area)
   if statement.payout != earned {
     numbers: List<Int> = [earned.units, statement.payout.units - earned.units]
     body.push(Line { words: "Small payout of Rs topped up by Rs", numbers })
