@@ -152,6 +152,7 @@ pub type TotalDepth = units.TotalDepth
 pub type DayCount = units.DayCount
 pub type Rupees = units.Rupees
 pub type Amount = units.Amount
+pub type PolicyAmount = units.PolicyAmount
 pub type Rate = units.Rate
 pub type Hectares = units.Hectares
 pub type Area = units.Area

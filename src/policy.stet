@@ -3,7 +3,7 @@
 import json { Json }
 import ./phases { Phase }
 import ./sowing { SowingRule }
-import ./units { Depth, Rate }
+import ./units { Depth, PolicyAmount, Rate }
 
 pub type Phases = List<Phase> where not it.is_empty(), "must list at least one phase"
 
@@ -11,9 +11,9 @@ pub data Policy {
   name: Text,
   sum_insured_per_ha: Rate,
   season_cap_per_ha: Rate? = none,
-  minimum_payout: Rate = 0,  // This is for a farm's whole season, whatever its area.
-  dry_below_mm: Depth,       // A day with less rain than this is dry.
-  max_daily_mm: Depth,       // A reading above this is a fault in the gauge.
+  minimum_payout: PolicyAmount = 0,  // This is for a farm's whole season, whatever its area.
+  dry_below_mm: Depth,               // A day with less rain than this is dry.
+  max_daily_mm: Depth,               // A reading above this is a fault in the gauge.
   sowing: SowingRule,
   phases: Phases,  // Each starts on the day after the one before it ends.
 }

@@ -7,7 +7,7 @@ import ./helpers { june, outline }
 import ./phases { Phase }
 import ./scales { Band, Step }
 import ./shortfall { ShortfallCover }
-import ./units { Mm, Rate }
+import ./units { Mm, PolicyAmount, Rate }
 
 const short_phase = Phase {
   name: "Growth",
@@ -87,7 +87,7 @@ test "a season with no readings pays nothing" { expect settle(sample, Readings()
 // A minimum payout.
 
 test "a payout under the minimum is topped up to it, and no other is" {
-  (minimum_payout, top_up): (Rate, Rupees) =
+  (minimum_payout, top_up): (PolicyAmount, Rupees) =
     each((0, 0), (59.99, 0), (60, 0), (60.01, 0.01), (500, 440))
   statement = settle(Policy { ..sample, minimum_payout }, main_gauge([20, 9, 9, 9, 9, 9, 9]), 1)
   expect statement.paid_per_ha == 60

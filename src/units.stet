@@ -19,8 +19,11 @@ pub type Rupees = Decimal(2)
 // Money that is owed. The farmer never pays.
 pub type Amount = Rupees where it >= 0
 
-// An amount that a policy names. All but its minimum payout are for each hectare.
-pub type Rate = Rupees where 0 <= it <= 100_000_000
+// An amount that a policy names.
+pub type PolicyAmount = Rupees where 0 <= it <= 100_000_000
+
+// Such an amount for each hectare.
+pub type Rate = PolicyAmount
 
 pub type Hectares = Decimal(4)
 pub type Area = Hectares where 0 < it <= 100_000_000
