@@ -15,48 +15,13 @@ pub fn settle(terms: Policy, readings: Readings, area: Area) -> Statement {
   claim never panics
   claim terminates
 
-  // The payout never exceeds the sum insured, or a cap.
-  claim result.sum_insured.units == exact_paise(terms.sum_insured_per_ha.units, area)
-  claim result.payout <= result.sum_insured
-  claim if terms.season_cap_per_ha is some(cap) {
-    result.paid_per_ha <= cap and result.payout.units <= exact_paise(cap.units, area)
-  }
-
-  // Up to the caps, all that the statement cites is paid, and nothing else but its top-up.
-  claim result.phases.size == terms.phases.size
-  claim every at, phase in result.phases {
-    phase.paid_per_ha.units == min(phase.paise_cited(), terms.phases[at].cap_per_ha.units)
-  }
-
-  claim result.paid_per_ha.units == min(
-    result.phases.sum(phase => phase.paid_per_ha.units),
-    min(terms.sum_insured_per_ha, terms.season_cap_per_ha else terms.sum_insured_per_ha).units,
-  )
-  claim result.payout.units == exact_paise(result.paid_per_ha.units, area) + result.top_up.units
-
-  // A small payout is topped up to the minimum, as far as the caps allow.
-  claim result.farm_minimum.units == paise_minimum(terms, area)
-  claim result.top_up.units
-    == paise_top_up(terms, area, exact_paise(result.paid_per_ha.units, area))
-
-  // The statement's other figures agree with those.
   claim result.policy == terms.name, result.area_ha == area
-  claim every phase in result.phases { phase.due_per_ha.units == phase.paise_cited() }
-  claim result.due_per_ha.units == result.phases.sum(phase => phase.paid_per_ha.units)
-
-  // Each payment is what the policy's table gives, and none is left out.
-  claim every at, phase in result.phases { terms.phases[at].gives(phase, terms.dry_below_mm) }
-
-  claim every phase in result.phases { is_faithful(phase, terms, readings) }
-  claim share_no_day(result.phases)
 
   // Sowing rests on the reading that counts for each day of the window, and on no other day.
   spec opens = terms.sowing.opens.day_number()
   spec closes = terms.sowing.closes.day_number()
-  claim terms.sowing.gives(
-    result.sowing,
-    days_from(readings, opens, closes - opens + 1, terms.max_daily_mm),
-  )
+  spec window = days_from(readings, opens, closes - opens + 1, terms.max_daily_mm)
+  claim terms.sowing.gives(result.sowing, window)
   claim opens <= result.sowing.date.day_number() <= closes
   claim if result.sowing.rain is some(cited) {
     every day in cited { day.rain == rain_on(readings, day.date, terms.max_daily_mm) }
@@ -64,12 +29,12 @@ pub fn settle(terms: Policy, readings: Readings, area: Area) -> Statement {
     result.sowing.date == terms.sowing.closes
   }
 
+  // No day before the phases passes for a dry one: the statement names just those with no reading.
   claim every date in result.sowing.missing {
     rain_on(readings, date, terms.max_daily_mm) is :missing
   }
 
-  // No day before the phases passes for a dry one: if it has no reading, the statement says so.
-  claim every day in days_from(readings, opens, closes - opens + 1, terms.max_daily_mm) {
+  claim every day in window {
     if day.rain is :missing and day.date.day_number() <= result.sowing.date.day_number() {
       result.sowing.missing.has(day.date)
     }
@@ -82,18 +47,49 @@ pub fn settle(terms: Policy, readings: Readings, area: Area) -> Statement {
       and rain_on(readings, date, terms.max_daily_mm) is :backup(_)
   }
 
-  claim every day in days_from(readings, opens, closes - opens + 1, terms.max_daily_mm) {
+  claim every day in window {
     if day.rain is :backup(_) and day.date.day_number() <= result.sowing.date.day_number() {
       result.sowing.backup is some(named) and named.has(day.date)
     }
   }
 
   // The phases have the policy's lengths, and follow one another from the day after sowing.
+  claim result.phases.size == terms.phases.size
   claim follow_on(result.phases, terms.phases, result.sowing.date.day_number() + 1)
+  claim share_no_day(result.phases)
 
   // Of the readings, only a phase's own days have a say in its statement.
+  claim every phase in result.phases { is_faithful(phase, terms, readings) }
   claim every at, phase in result.phases {
     phase == terms.phases[at].assess(phase.days, terms.dry_below_mm)
+  }
+
+  // Each payment is what the policy's table gives, and none is left out.
+  claim every at, phase in result.phases { terms.phases[at].gives(phase, terms.dry_below_mm) }
+
+  // Up to the caps, all that the statement cites is paid, and nothing else but its top-up.
+  claim every phase in result.phases { phase.due_per_ha.units == phase.paise_cited() }
+  claim every at, phase in result.phases {
+    phase.paid_per_ha.units == min(phase.paise_cited(), terms.phases[at].cap_per_ha.units)
+  }
+
+  claim result.due_per_ha.units == result.phases.sum(phase => phase.paid_per_ha.units)
+  claim result.paid_per_ha.units == min(
+    result.phases.sum(phase => phase.paid_per_ha.units),
+    min(terms.sum_insured_per_ha, terms.season_cap_per_ha else terms.sum_insured_per_ha).units,
+  )
+  claim result.payout.units == exact_paise(result.paid_per_ha.units, area) + result.top_up.units
+
+  // A small payout is topped up to the minimum, as far as the caps allow.
+  claim result.farm_minimum.units == paise_minimum(terms, area)
+  claim result.top_up.units
+    == paise_top_up(terms, area, exact_paise(result.paid_per_ha.units, area))
+
+  // The payout never exceeds the sum insured, or a cap.
+  claim result.sum_insured.units == exact_paise(terms.sum_insured_per_ha.units, area)
+  claim result.payout <= result.sum_insured
+  claim if terms.season_cap_per_ha is some(cap) {
+    result.paid_per_ha <= cap and result.payout.units <= exact_paise(cap.units, area)
   }
 
   rule = terms.sowing
