@@ -3,7 +3,7 @@ part proofs/season
 
 import time { Date }
 import ./farm_amounts { exact_paise, for_area, minimum_for, paise_minimum, paise_top_up, topped_up }
-import ./gauges { Readings, days_from, rain_on }
+import ./gauges { Day, Readings, days_from, rain_on }
 import ./phases { Phase, PhaseStatement }
 import ./policy { Policy }
 import ./sowing

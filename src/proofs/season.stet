@@ -1,5 +1,63 @@
 part of season
 
+// `later` has the same rain on every day that had a reading.
+pub spec fn only_fills_gaps(terms: Policy, readings: Readings, later: Readings) -> Bool {
+  every date: Date {
+    rain_on(readings, date, terms.max_daily_mm) is :missing
+      or rain_on(later, date, terms.max_daily_mm) == rain_on(readings, date, terms.max_daily_mm)
+  }
+}
+
+// Of the same dates, read before and after the gaps are filled, only the missing ones differ.
+proof fn measured_days_stand(
+  terms: Policy,
+  readings: Readings,
+  later: Readings,
+  days: [Day],
+  later_days: [Day],
+) {
+  require only_fills_gaps(terms, readings, later), days.size == later_days.size
+  require every at, day in days { day.date.day_number() == later_days[at].date.day_number() }
+  require every day in days { day.rain == rain_on(readings, day.date, terms.max_daily_mm) }
+  require every day in later_days { day.rain == rain_on(later, day.date, terms.max_daily_mm) }
+  claim every at, day in days { day.rain is :missing or day == later_days[at] }
+  claim if every day in days { day.rain is not :missing } { later_days == days }
+
+  prove every at, day in days { day.date == later_days[at].date }
+}
+
+// If no day up to sowing was missing, filling gaps changes neither the sowing nor a phase that had
+// all its readings.
+proof fn complete_phases_stand(terms: Policy, readings: Readings, later: Readings, area: Area) {
+  require only_fills_gaps(terms, readings, later)
+
+  spec first = settle(terms, readings, area)
+  spec second = settle(terms, later, area)
+  claim if first.sowing.missing.is_empty() {
+    second.sowing == first.sowing and every at, phase in first.phases {
+      if every day in phase.days { day.rain is not :missing } { second.phases[at] == phase }
+    }
+  }
+
+  if first.sowing.missing.is_empty() {
+    spec opens = terms.sowing.opens.day_number()
+    spec count = terms.sowing.closes.day_number() - opens + 1
+    spec window = days_from(readings, opens, count, terms.max_daily_mm)
+    spec later_window = days_from(later, opens, count, terms.max_daily_mm)
+    measured_days_stand(terms, readings, later, window, later_window)
+    sowing.sowing_without_gaps_stands(
+      terms.sowing, window, first.sowing, later_window, second.sowing,
+    )
+    prove every at, phase in first.phases {
+      if every day in phase.days { day.rain is not :missing } {
+        second.phases[at].days == phase.days
+      }
+    } by {
+      measured_days_stand(terms, readings, later, phase.days, second.phases[at].days)
+    }
+  }
+}
+
 // It's safe to close a claim on a final statement: whatever is supplied later for the days that
 // have no reading, the season is settled just as it was.
 pub proof fn final_statement_stands(
@@ -8,43 +66,12 @@ pub proof fn final_statement_stands(
   later: Readings,
   area: Area,
 ) {
-  require every date: Date {
-    rain_on(readings, date, terms.max_daily_mm) is :missing
-      or rain_on(later, date, terms.max_daily_mm) == rain_on(readings, date, terms.max_daily_mm)
-  }
-
+  require only_fills_gaps(terms, readings, later)
   claim if not settle(terms, readings, area).is_provisional() {
     settle(terms, later, area) == settle(terms, readings, area)
   }
 
-  spec first = settle(terms, readings, area)
-  spec second = settle(terms, later, area)
-  if not first.is_provisional() {
-    spec opens = terms.sowing.opens.day_number()
-    spec count = terms.sowing.closes.day_number() - opens + 1
-    spec window = days_from(readings, opens, count, terms.max_daily_mm)
-    spec later_window = days_from(later, opens, count, terms.max_daily_mm)
-
-    // Both windows have the same dates, so their days can be compared one by one.
-    prove every at, day in window { day.date == later_window[at].date }
-    sowing.sowing_without_gaps_stands(
-      terms.sowing, window, first.sowing, later_window, second.sowing,
-    )
-    prove every at, phase in first.phases { second.phases[at].days == phase.days } by {
-      prove every offset, day in phase.days { second.phases[at].days[offset].date == day.date }
-      prove every offset, day in phase.days { second.phases[at].days[offset] == day }
-    }
-
-    prove second.phases == first.phases
-  }
-}
-
-// `later` has the same rain on every day that had a reading.
-pub spec fn only_fills_gaps(terms: Policy, readings: Readings, later: Readings) -> Bool {
-  every date: Date {
-    rain_on(readings, date, terms.max_daily_mm) is :missing
-      or rain_on(later, date, terms.max_daily_mm) == rain_on(readings, date, terms.max_daily_mm)
-  }
+  complete_phases_stand(terms, readings, later, area)
 }
 
 // The assured amount is what the complete phases pay, under the policy's own caps and minimum.
@@ -73,27 +100,7 @@ pub proof fn assured_never_falls(terms: Policy, readings: Readings, later: Readi
   spec first = settle(terms, readings, area)
   spec second = settle(terms, later, area)
   if first.sowing.missing.is_empty() {
-    spec opens = terms.sowing.opens.day_number()
-    spec count = terms.sowing.closes.day_number() - opens + 1
-    spec window = days_from(readings, opens, count, terms.max_daily_mm)
-    spec later_window = days_from(later, opens, count, terms.max_daily_mm)
-
-    // Both windows have the same dates, so their days can be compared one by one.
-    prove every at, day in window { day.date == later_window[at].date }
-    sowing.sowing_without_gaps_stands(
-      terms.sowing, window, first.sowing, later_window, second.sowing,
-    )
-    prove every at, phase in first.phases {
-      if every day in phase.days { day.rain is not :missing } {
-        second.phases[at].days == phase.days
-      }
-    } by {
-      prove every offset, day in phase.days { second.phases[at].days[offset].date == day.date }
-      prove every offset, day in phase.days {
-        day.rain is :missing or second.phases[at].days[offset] == day
-      }
-    }
-
+    complete_phases_stand(terms, readings, later, area)
     complete_phases_add_up(first.phases, second.phases)
     assured_counts_complete_phases(terms, readings, area)
     assured_counts_complete_phases(terms, later, area)
@@ -111,14 +118,6 @@ proof fn complete_phases_add_up(first: [PhaseStatement], second: [PhaseStatement
   }
 }
 
-// The area only scales a statement, so one statement serves all the farms around a station.
-pub proof fn area_changes_no_rate(terms: Policy, readings: Readings, area: Area, other: Area) {
-  spec first = settle(terms, readings, area)
-  spec second = settle(terms, readings, other)
-  claim first.sowing == second.sowing, first.phases == second.phases
-  claim first.paid_per_ha == second.paid_per_ha
-}
-
 // What's assured now is within any later payout, and is all of it if the statement is final.
 pub proof fn assured_stands(terms: Policy, readings: Readings, later: Readings, area: Area) {
   require only_fills_gaps(terms, readings, later)
@@ -131,6 +130,14 @@ pub proof fn assured_stands(terms: Policy, readings: Readings, later: Readings, 
   assured_never_falls(terms, readings, later, area)
   assured_counts_complete_phases(terms, later, area)
   final_statement_stands(terms, readings, later, area)
+}
+
+// The area only scales a statement, so one statement serves all the farms around a station.
+pub proof fn area_changes_no_rate(terms: Policy, readings: Readings, area: Area, other: Area) {
+  spec first = settle(terms, readings, area)
+  spec second = settle(terms, readings, other)
+  claim first.sowing == second.sowing, first.phases == second.phases
+  claim first.paid_per_ha == second.paid_per_ha
 }
 
 // Beside the same policy with no minimum, no farm gets less, and one that got nothing still does.
