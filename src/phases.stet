@@ -1,4 +1,5 @@
 // One growth phase: its three covers, and its cap.
+import json { Json }
 import ./downpours { DownpourCover }
 import ./dry_spells { DrySpellCover }
 import ./events { Event, are_apart }
@@ -16,6 +17,8 @@ pub data Phase {
 }
   where (downpour?.over_days else 1) <= days, "must last at least its downpour's over_days",
     dry_spell?.fits_in(days) else true, "must have no dry_spell from_days above its days"
+
+Phase is Json
 
 pub data PhaseStatement {
   name: Text,

@@ -1,7 +1,7 @@
 import ./examples { example_policy }
 
-fn refusal(from: Str, to: Str) -> Text {
-  _ = parse_policy(example_policy.replace(from, to)) catch e { return "{e}" }
+fn refusal(from: Str, to: Str, text: Str = example_policy) -> Text {
+  _ = parse_policy(text.replace(from, to)) catch e { return "{e}" }
   "accepted"
 }
 
@@ -87,6 +87,17 @@ test "a downpour may be all that the gauges can report, and no more" {
   expect parse_policy(
     example_policy.replace(`"max_daily_mm": 600`, `"max_daily_mm": 99`)
   ) fails json.Error { path: "phases[2].downpour", .. }
+}
+
+test "a downpour's phase isn't named in the message for another fault" {
+  (from, to, message): (Str, Str, Str) = each(
+    ("2.5", "0", "must have dry_below_mm"),
+    ("2026-06", "9999-11", "must end by"),
+    (`"rain_mm": 40`, `"rain_mm": 298`, "must have sowing rain_mm"),
+    ("30000", "-1", `"sum_insured_per_ha": must`),
+  )
+  unreachable = example_policy.replace(`"max_daily_mm": 600`, `"max_daily_mm": 99`)
+  expect refusal(from, to, unreachable).starts_with(message)
 }
 
 test "sowing rain may be all that the gauges can report, and no more" {

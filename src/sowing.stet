@@ -1,4 +1,5 @@
 // Finds the day that the crop's first phase starts.
+import json { Json }
 import time { Date }
 import ./gauges { Day, Period, measured_rain }
 import ./units { DayCount, Depth }
@@ -8,6 +9,8 @@ import ./units { DayCount, Depth }
 pub data SowingRule { opens: Date, closes: Date, rain_mm: Depth, within_days: DayCount }
   where 0 <= closes.day_number() - opens.day_number() < 1000, "must be open for 1 to 1000 days",
     rain_mm > 0, "must have rain_mm above 0"
+
+SowingRule is Json
 
 pub fn SowingRule.window_days(self) -> DayCount { @closes.day_number() - @opens.day_number() + 1 }
 
