@@ -4,9 +4,7 @@ import cli
 import io
 import json
 import system
-import ../monsoon {
-  Area, Policy, Register, Statement, describe, parse_policy, parse_readings, settle,
-}
+import ../monsoon { Area, Policy, Register, Statement }
 
 // Works out a rainfall insurance payout, and prints its statement, or a register for a roll.
 data Options {
@@ -27,25 +25,32 @@ Options is cli.Cli {
   farm as "--farm NAME"
 }
 
+type Job = area(Area) | roll(cli.File)
+
+fn Options.job(self) -> Job {
+  match (@area, @roll) {
+    (some(_), none) if @farm is not none => fail cli.invalid("monsoon", "--farm needs --roll")
+    (some(area), none) => :area(area)
+    (none, some(file)) => :roll(file)
+    else => fail cli.invalid("monsoon", "either --area or --roll is needed, but not both")
+  }
+}
+
 const invalid_input: u8 = 1
 const unreadable_input: u8 = 2
 const lost_output: u8 = 3
 const held_station: u8 = 4
 
+fn warn(message: Str) { Log.line("monsoon: {system.unquoted_line(message)}") }
+
 fn report(exit_code: u8, message: Str) -> u8 {
-  io.report(exit_code, "monsoon: {system.unquoted_line(message)}")
+  warn(message)
+  exit_code
 }
 
 fn main() -> u8 {
   options = cli.read<Options>("monsoon") catch e { return cli.report(e) }
-  if (options.area is none) == (options.roll is none) {
-    return cli.report(cli.invalid("monsoon", "either --area or --roll is needed, but not both"))
-  }
-
-  if options.farm is not none and options.roll is none {
-    return cli.report(cli.invalid("monsoon", "--farm needs --roll"))
-  }
-
+  job = options.job() catch e { return cli.report(e) }
   policy_json = io.read_text(options.policy.path()) catch e {
     return report(unreadable_input, "{e}")
   }
@@ -54,12 +59,19 @@ fn main() -> u8 {
     return report(unreadable_input, "{e}")
   }
 
-  terms = parse_policy(policy_json) catch e { return report(invalid_input, "policy: {e}") }
-  if options.roll is some(file) { return run_roll(options, terms, readings_csv, file) }
+  terms = monsoon.parse_policy(policy_json) catch e { return report(invalid_input, "policy: {e}") }
+  match job {
+    :area(area) => run_area(options, terms, readings_csv, area)
+    :roll(file) => run_roll(options, terms, readings_csv, file)
+  }
+}
 
-  readings = parse_readings(readings_csv) catch e { return report(invalid_input, "readings: {e}") }
-  area = options.area else panic("a run without a roll has an area")
-  print_statement(settle(terms, readings, area), options.json)
+fn run_area(options: Options, terms: Policy, readings_csv: Str, area: Area) -> u8 {
+  readings = monsoon.parse_readings(readings_csv) catch e {
+    return report(invalid_input, "readings: {e}")
+  }
+
+  print_statement(monsoon.settle(terms, readings, area), options.json)
 }
 
 fn run_roll(options: Options, terms: Policy, readings_csv: Str, roll_file: cli.File) -> u8 {
@@ -84,7 +96,7 @@ fn run_roll(options: Options, terms: Policy, readings_csv: Str, roll_file: cli.F
 }
 
 fn print_statement(statement: Statement, as_json: Bool) -> u8 {
-  output = if as_json { "{json.encode(statement)}\n" } else { describe(statement) }
+  output = if as_json { "{json.encode(statement)}\n" } else { monsoon.describe(statement) }
   io.write_stdout(output) catch e {
     return report(lost_output, "the statement is incomplete: {e}")
   }
@@ -103,7 +115,7 @@ fn print_register(settled: Register, as_json: Bool) -> u8 {
     return report(lost_output, "the register is incomplete: {e}")
   }
 
-  for hold in settled.held { _ = report(held_station, "{hold}") }
+  for hold in settled.held { warn("{hold}") }
   io.print_error(monsoon.describe_total(settled))
   if settled.held.is_empty() { 0 } else { held_station }
 }

@@ -1,5 +1,6 @@
 // These tests run the real main on one farm's area, on a simulated machine.
 import server/scenarios { CommandResult, run_command, start_command, write_file }
+import ../monsoon { describe, parse_policy, parse_readings, settle }
 import ./command_helpers { set_minimum, with_tool }
 import ./examples {
   example_policy, example_readings, example_statement, mended_readings, rows_at, stations_file,
