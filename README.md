@@ -1,100 +1,217 @@
 # Monsoon rainfall insurance payout
 
-A Stet library that turns daily rain gauge readings into a crop insurance payout, with a small
-command that drives it. It starts the crop's phases when sowing rain arrives, prices each phase's
-shortfall, dry spells and downpours, applies the caps, and cites the days behind each payment.
+This program works out what rainfall insurance owes a farmer. It's a Stet library, with a small command
+that drives it.
+
+You give it a **policy**, which has the insurance's terms and tables, and **readings**, which are each
+day's rain at a main gauge and a backup gauge. It starts the crop's growth phases when sowing rain
+arrives. In each phase, it prices the shortfall of rain, the dry spells and the downpours. Then it
+applies the caps, and cites the days behind each payment. A missing reading is never taken for a dry
+day, and the backup gauge counts only when the main one has no valid reading.
+
+The command has two jobs: it settles one farm, or a whole roll of farms. To try them, first build it
+from this folder:
 
     stet build
+
+## Settling one farm
+
+Give the command a policy, the readings and the farm's area in hectares:
+
     tmp/main examples/groundnut.json examples/readings.csv --area 1.5
 
-That prints [this statement](examples/statement.txt) for 1.5 hectares. Add `--json` to get it as
-data, with the reading for each day of the sowing rain and the phases. The exit code is 1 for an
-invalid policy or readings, 2 for a bad option or an unreadable file, and 3 if the statement couldn't
-be written. To settle many farms at once, give [a roll](#a-roll-of-farms) in place of the area.
+It prints a **statement**, which lists every payment with its days. [This one](examples/statement.txt)
+ends:
 
-## Provisional and final payouts
+    Harvest, 2026-08-05 to 2026-08-19                              Rs per ha
+      Backup gauge: 2026-08-09
+      Downpour of 122.5 mm, 2026-08-09 to 2026-08-10                4,187.50
+      Phase total                                                   4,187.50
 
-A statement is **provisional** if any day is missing in the sowing window, up to and including the
-sowing date, or in any phase. Otherwise it's **final**. A day that the backup gauge supplies isn't
-missing. A provisional statement's last line counts the missing days:
+    Season total                                                   16,187.50
 
     Provisional payout for 1.5 ha: Rs 24,281.25 (1 day has no reading)
 
-That payout may go up or down once the readings are supplied. Until then, a missing day adds no rain
-toward sowing or a downpour. The exit code is 0 either way, so a program should read `provisional`
-in the JSON, or call `is_provisional(statement)`. A statement that's read back from JSON is judged
-by its days, so that also works for one that was saved without `provisional`.
+A statement is **provisional** if a day has no reading, either in a phase or in the sowing window up to
+and including the sowing date. Its payout may go up or down once that reading is supplied. Otherwise
+the statement is **final**. A day that the backup gauge supplies isn't missing.
 
-A late main reading for a day that the backup supplied can change even a final payout, so a statement
-names those days on its "Backup gauge" lines. The one under sowing covers the window up to and
-including the sowing date, and the JSON has those dates as `sowing.backup`. A statement that was saved
-without that list reads back with none, and its line covers only the days of its sowing rain.
+Add `--json` to get the statement as data, with the reading for each day of the sowing rain and the
+phases. The exit code is 0 even for a provisional statement, so a program should read `provisional`
+there.
 
-## A minimum payout
+## Settling a roll of farms
+
+A **roll** lists the insured farms. It gives each one's rain gauge station, its area, and the rupees
+that it has already been paid this season, where a blank means 0. This is
+[examples/roll.csv](examples/roll.csv):
+
+    farm,station,area_ha,paid
+    F1,Kadiri,1.5,
+    F2,Gooty,1.5,6281.25
+    F3,Gooty,0.4,
+
+The readings now need a `station` column, since each farm is settled from its own station's rows:
+
+    tmp/main examples/groundnut.json examples/stations.csv --roll examples/roll.csv > tmp/register.csv
+
+That writes a **register**, with a row for each farm in the roll's order. Its total, "3 farms,
+Rs 30,756.25 to pay now", goes to standard error.
+
+    farm,station,area_ha,status,payout,assured,paid_before,pay_now,paid,overpaid
+    F1,Kadiri,1.5,provisional,24281.25,6281.25,0.00,6281.25,6281.25,0.00
+    F2,Gooty,1.5,final,24281.25,24281.25,6281.25,18000.00,24281.25,0.00
+    F3,Gooty,0.4,final,6475.00,6475.00,0.00,6475.00,6475.00,0.00
+
+Kadiri has no reading for one day, so for now F1 gets only its **assured** amount, which is the part of
+its payout that the missing reading can't take away.
+
+| Column | Meaning |
+|-|-|
+| `status` | It's `final` or `provisional`, as the farm's statement is, or `held`. |
+| `payout` | This is what `--area` gives on the station's readings. It's blank for a held farm. |
+| `assured` | This is the same, counting only the phases with no missing day. It's 0 if a day is missing up to and including the sowing date, or the farm is held. |
+| `paid_before` | This is the roll's `paid`. |
+| `pay_now` | This is `assured` less `paid_before`, and is never below 0. |
+| `paid` | This is `paid_before` plus `pay_now`. |
+| `overpaid` | On a final row, this is what was paid beyond the payout. It's never set against another farm. |
+
+Once the payments are made, the register is the next roll, and the next run pays only what new readings
+add. Here there are none, so the total is Rs 0.00:
+
+    tmp/main examples/groundnut.json examples/stations.csv --roll tmp/register.csv > tmp/next.csv
+
+Write each register to a new file, since `>` would empty the roll before it's read.
+
+A station and its farms are **held** if it has no rows, an unreadable date or reading, or two differing
+rows for one date. If a farm uses that station, standard error says why it's held. The register is still
+complete, and the other farms can be paid. Any other fault in the readings, or any in the roll, refuses
+the whole run.
+
+With `--json`, the rows are under `farms` and the total is under `pay_now`. With `--farm NAME`, the
+command prints that farm's statement in place of the register.
+
+## Exit codes
+
+| Code | Meaning |
+|-|-|
+| 0 | The statement or the register was written. |
+| 1 | The policy, the roll or the readings were refused, or `--farm` named an unknown or held farm. They're checked in that order, and no statement or register is written. |
+| 2 | An option was wrong, or a file couldn't be read. |
+| 3 | The statement or the register couldn't be written in full. |
+| 4 | The register was written, but some farms are held. |
+
+## Limits to know before you pay
+
+- **A file that's cut short can pass for whole,** if the cut is at a row's end or inside its last cell.
+  A `paid` of `24281.25` that's cut to `24` gets the farm nearly all of its payout again.
+- **`--area` ignores `station`.** It reads all the rows as one station's, even if they name several.
+- **Rows under a misspelt station aren't reported.** They belong to a station that no farm uses, so
+  those days are missing at the real one, whose farms may then be paid nothing for now.
+- **A late reading must replace its day's row.** A second row that differs refuses the readings, or
+  holds the station, even if the first one had no valid reading.
+- **A final payout can still change,** if a reading is corrected, or a late main one arrives for a day
+  that the backup supplied. So a statement names the backup's days on its "Backup gauge" lines. If the
+  farm has had too much, the excess shows as `overpaid` once its row is final.
+- **The last of a repeated option wins.** `--roll a.csv --roll b.csv` settles only `b.csv`, and gives no
+  warning.
+- **A register doesn't record its policy.** If the next run has another policy, the farms are settled
+  under that one, which can leave them overpaid.
+- **The [minimum](#a-minimum-payout) is for each row of the roll.** A holding that's listed as five small
+  farms can get five minimums.
+- **Names that only look alike are different names,** such as ones with a Latin and a Cyrillic `a`, or
+  with `é` as one character and as two. A farm that's listed both ways is paid twice.
+- **Names go into the register as they are,** so a spreadsheet may run one that starts with `=`, or turn
+  `007` into 7.
+
+The library has [two more](#limits-of-the-library).
+
+## Policies
+
+A policy is a JSON file such as [examples/groundnut.json](examples/groundnut.json), whose figures are
+made up. Money is in rupees for each hectare, apart from the minimum. Money and rain have up to two
+decimal places, and an area has up to four.
+
+| Field | Meaning |
+|-|-|
+| `sum_insured_per_ha`, `season_cap_per_ha` | The season pays at most the smaller. The cap is optional. |
+| `minimum_payout` | This optional [minimum](#a-minimum-payout) is in rupees for a farm's whole season. 0 is the same as none. |
+| `dry_below_mm` | A day with less rain is dry. |
+| `max_daily_mm` | A higher reading is a fault in the gauge. |
+| `sowing` | The phases start the day after `rain_mm` has fallen within `within_days` days, between `opens` and `closes`. Failing that, they start the day after `closes`. |
+| `phases` | They follow one another. Each has a `name`, a length in `days`, a `cap_per_ha`, and any of the three covers below. |
+| `shortfall` | Its `scale` is read at the millimetres by which the phase's rain fell short of `need_mm`. |
+| `dry_spell` | Its `scale` is read at the length of a run of dry days. |
+| `downpour` | Its `scale` is read at the rain of `over_days` days in a row. |
+| `pays` | This says whether `each` dry spell or downpour in the phase is paid, or only the `worst`. |
+| `scale` | The last row whose `from_mm` or `from_days` is reached gives its `pay`, plus any `per_mm` for each millimetre beyond `from_mm`. |
+
+A term that can never be met is probably a typing error, so a policy is refused if it has:
+
+- a scale with no rows;
+- a dry spell row whose `from_days` is more than its phase's `days`;
+- a shortfall row whose `from_mm` is more than `need_mm`;
+- a downpour row whose `from_mm` is more than `over_days` times `max_daily_mm`;
+- a sowing `rain_mm` that's more than `max_daily_mm` times the smaller of `within_days` and the
+  window's days.
+
+Exactly reaching a limit is allowed. The message names the term, and its phase by position, where
+`phases[0]` is the first.
+
+### A minimum payout
 
 If the policy has a `minimum_payout`, a payout that's above 0.00 but under it, once the area is applied
-and it's rounded, is topped up:
+and it's rounded, is topped up. So is an assured amount. With a minimum of Rs 1,000, the example's
+statement for 0.05 ha ends:
 
     Small payout of Rs 809.38, topped up by Rs 190.62
     Provisional payout for 0.05 ha: Rs 1,000.00 (1 day has no reading)
 
-**A top-up stops at the farm's sum insured, or at the season's cap times its area,** so a tiny plot may
-get less than the minimum. With the example's cap of Rs 25,000 a hectare, 0.02 ha gets at most Rs 500.
+A top-up stops at the farm's sum insured, or at the season's cap times its area, so a tiny plot may get
+less than the minimum. With the example's cap of Rs 25,000 a hectare, 0.02 ha gets at most Rs 500.
 
-In a statement and its JSON, `top_up` is the sum that was added, or 0, and `payout` includes it.
-`farm_minimum` is the minimum after those limits. Both are 0 in a statement that was saved without them.
+In a statement's JSON, `top_up` is the sum that was added, or 0, and `payout` includes it.
+`farm_minimum` is the minimum after those limits.
 
-## A roll of farms
+## Readings
 
-    tmp/main POLICY READINGS --roll ROLL > register.csv
+Readings are a CSV file such as [examples/readings.csv](examples/readings.csv), with the columns `date`
+(YYYY-MM-DD), `main_mm` and `backup_mm`. A date may have a second row only if its readings are the same.
 
-The roll is CSV with the columns `farm`, `station`, `area_ha` and `paid`, which is the rupees already
-paid this season, or blank for 0. The readings then need a `station` column, and each station is
-settled from its own rows.
+- A reading is valid from 0 to the policy's `max_daily_mm`. `NIL`, `T`, `TR` and `trace` are 0 mm.
+- A lost reading is a blank, a number out of range such as `-999`, a run of `-`, `*` or `?`, or one
+  of `NA`, `N/A`, `#N/A`, `NaN`, `null`, `ND`, `NR`, `M`, `missing`, `no data`, `ERR` and `error`.
+- Capitals and full stops in those words don't matter. Any other word is refused, since it may be a
+  measurement, such as `zero` or the letter `O`. So is a number that can't be read exactly.
+- A day is missing if neither gauge has a valid reading, or the file has no row for it, as when the
+  season isn't over yet. A missing day ends a dry spell, and is credited with rain in a shortfall. It
+  adds nothing toward sowing rain or a downpour, which have to be measured.
 
-When names of farms or stations are matched, U+200B, U+2060 and U+FEFF are ignored, and then any run of
-white space counts as one space. Surrounding spaces and the capitals A to Z don't matter, and a name
-with nothing left is blank. **Other look-alikes are different names,** such as a Latin and a Cyrillic
-`a`, or `é` as one character and as two. A farm that's listed both ways is paid twice.
+For a roll, stations' files may be joined end to end. A later row is a header if any cell reads
+`main_mm`, or its date reads `date`. It's skipped if it has `station`, `date`, `main_mm` and `backup_mm`
+just where the first header does, and otherwise it refuses the run. Capitals, surrounding spaces and a
+byte-order mark don't matter. `--area` refuses any second header.
 
-Stations' files may be joined end to end. A later row is a header if any cell reads `main_mm`, or its
-date reads `date`. It's skipped if it has `station`, `date`, `main_mm` and `backup_mm` just where the
-first header does, and otherwise it refuses the run. Capitals, surrounding spaces and a byte-order
-mark don't matter. `--area` refuses any second header.
+## Rows and names in readings and rolls
 
-The output is a register, with a row for each farm in the roll's order:
+Rows and columns may be in any order, and other columns are ignored. A row whose cells are all blank is
+skipped.
 
-    farm,station,area_ha,status,payout,assured,paid_before,pay_now,paid,overpaid
-    F1,Kadiri,1.5,provisional,24281.25,6281.25,0.00,6281.25,6281.25,0.00
+A row is one line. A line break in any cell refuses the file, even in a header, an ignored column, an
+unused station's row or an earlier register. That's because ditto marks (`"`) on two rows can't be told
+from a quoted address on two lines. The message gives the row's first line.
 
-| Column | Meaning |
-|-|-|
-| `status` | `final`, `provisional` or `held`. |
-| `payout` | What `--area` gives on the station's readings. It's blank for a held farm. |
-| `assured` | The same, counting only the phases with no missing day, and topped up in the same way. It's 0 if a day is missing up to and including the sowing date, or the farm is held. |
-| `pay_now` | `assured` less `paid_before`, and never below 0. |
-| `paid` | `paid_before` plus `pay_now`. So once the payments are made, the register is the next roll. |
-| `overpaid` | On a final statement, what was paid beyond the payout. It's never set against another farm. |
+When names of farms or stations are matched, surrounding spaces and the capitals A to Z don't matter.
+The zero-width characters U+200B, U+2060 and U+FEFF are ignored, and then any run of white space counts
+as one space. A name with nothing left is blank. A roll is refused if it has a blank name, or lists a
+farm twice.
 
-Standard error ends with a total, such as "3 farms, Rs 24,281.25 to pay now". `--json` gives the rows
-under `farms` and the total under `pay_now`. `--farm NAME` prints one farm's statement instead, or
-exits with 1 if that farm is unknown or held.
-
-A station is **held** if it has no rows, an unreadable date or reading, or two differing rows for one
-date. If a farm uses it, standard error says why and the exit code is 4, but the register is complete
-and the other farms can be paid. Any other fault in the readings, or any in the roll, gives exit code
-1 and no register.
-
-- A corrected reading, or a late main one for a day that the backup supplied, can lower an amount
-  that was assured and paid. The excess shows as `overpaid` once the statement is final.
-- Write each register to a new file, since `>` would empty the roll before it's read.
-- Names are written as they are, so a spreadsheet may run one that starts with `=`, or turn `007`
-  into 7.
+[NOTES.md](NOTES.md) has the finer rules, such as how amounts are rounded.
 
 ## The library
 
 In your own project, run `stet add DIR insurer/monsoon`, where DIR is this folder and `insurer` is any
-scope that you like. [monsoon.stet](monsoon.stet) lists all that you can then use.
+scope that you like. [monsoon.stet](monsoon.stet) lists all that you can then use. This settles one farm:
 
 ```stet
 import insurer/monsoon { describe, parse_policy, parse_readings, settle }
@@ -105,8 +222,10 @@ fn statement_for(policy_json: Str, readings_csv: Str) -> Text {
 }
 ```
 
-`settle` does no input or output, and you can build its `Policy` and `Readings` in code.
-`assured(statement)` is the part of its payout that's already certain.
+`settle` does no input or output. `is_provisional(statement)` says whether a day is missing, and
+`assured(statement)` gives the assured amount.
+
+This settles a roll. There are also `register_json` and `describe_total`.
 
 ```stet
 import insurer/monsoon { Policy, parse_roll, parse_stations, register_csv, settle_roll }
@@ -138,61 +257,34 @@ fn print_statements(terms: Policy, stations: Stations, farms: Roll) {
 `farm_statement` gives the same for a farm's name, as `--farm` does. It searches the roll each time, so
 it's far too slow for all of a large one.
 
-There are also `register_json` and `describe_total`. In code, a `Roll` is a list of `Farm`s, and a
-station is added by `stations[name_key("Kadiri")] = :readable(readings)`. A farm's name and station
-can't have a line break.
+You can also build a `Policy`, `Readings`, `Stations` and a `Roll` in code. A station is added by
+`stations[name_key("Kadiri")] = :readable(readings)`. A `Roll` is a list of `Farm`s, whose names and
+stations can't have a line break.
 
-## Readings
+### Saved statements
 
-A CSV file with the columns `date` (YYYY-MM-DD), `main_mm` and `backup_mm`. Here and in a roll, a row
-whose cells are all blank is skipped.
+`json.encode(statement)` saves a statement, as `--json` does, and `json.decode<Statement>(text)` reads it
+back. Its `sowing.backup` lists the days that the backup supplied, up to and including the sowing date.
 
-**A row is one line.** A line break in any cell refuses a roll or readings, even in a header, an
-ignored column, an unused station's row or an earlier register. That's because ditto marks (`"`) on
-two rows can't be told from a quoted address on two lines. The message gives the row's first line.
+Statements from older versions still open. One without `provisional` is judged by its days, and one
+without `top_up` and `farm_minimum` has 0 for both. One without `sowing.backup` has none there, so its
+"Backup gauge" line under sowing covers only the days of its sowing rain.
 
-- A reading is valid from 0 to the policy's `max_daily_mm`. `NIL`, `T`, `TR` and `trace` are 0 mm.
-- A lost reading is a blank, a number out of range such as `-999`, a run of `-`, `*` or `?`, or one
-  of `NA`, `N/A`, `#N/A`, `NaN`, `null`, `ND`, `NR`, `M`, `missing`, `no data`, `ERR` and `error`.
-- Capitals and full stops in those words don't matter. A file with any other word for a reading is
-  refused, since it may be a measurement, such as `zero` or the letter `O`.
-- A day is missing if neither gauge has a valid reading, or the file has no row for it. It ends a
-  dry spell, and is credited with rain in a shortfall. It adds nothing toward sowing rain or a
-  downpour, which have to be measured. [NOTES.md](NOTES.md) has the rules.
+### Limits of the library
 
-## Policies
-
-A JSON file such as [examples/groundnut.json](examples/groundnut.json), whose figures are made up.
-Money is in rupees for each hectare, apart from the minimum. Money and rain have up to two decimal
-places, and the area four.
-
-| Field | Meaning |
-|-|-|
-| `sum_insured_per_ha`, `season_cap_per_ha` | The season pays at most the smaller. The cap is optional. |
-| `minimum_payout` | An optional [minimum](#a-minimum-payout), in rupees for a farm's whole season. 0 is the same as none. |
-| `dry_below_mm` | A day with less rain is dry. |
-| `max_daily_mm` | A higher reading is a fault in the gauge. |
-| `sowing` | The phases start the day after `rain_mm` has fallen within `within_days` days, between `opens` and `closes`. Failing that, they start the day after `closes`. |
-| `phases` | They follow one another. Each has a `name`, a length in `days`, a `cap_per_ha`, and any of the three covers below. |
-| `shortfall` | Its `scale` is read at the millimetres by which the phase's rain fell short of `need_mm`. |
-| `dry_spell` | Its `scale` is read at the length of a run of dry days. |
-| `downpour` | Its `scale` is read at the rain of `over_days` days in a row. |
-| `pays` | Whether `each` dry spell or downpour in the phase is paid, or only the `worst`. |
-| `scale` | The last row whose `from_mm` or `from_days` is reached gives its `pay`, plus any `per_mm` for each millimetre beyond `from_mm`. |
-
-A term that can never be met is probably a typing error, so a policy is refused if it has:
-
-- a scale with no rows;
-- a dry spell row whose `from_days` is more than its phase's `days`;
-- a shortfall row whose `from_mm` is more than `need_mm`;
-- a downpour row whose `from_mm` is more than `over_days` times `max_daily_mm`;
-- a sowing `rain_mm` that's more than `max_daily_mm` times the smaller of `within_days` and the
-  window's days.
-
-Exactly reaching a limit is allowed. The message names the term, and its phase by position, where
-`phases[0]` is the first.
+- **A saved statement's amounts aren't checked against each other.** One whose `payout` was edited opens
+  and prints that payout, even if it's above the sum insured.
+- **Build a large roll in code as a `List<Farm>` first,** and then pass that as the `Roll`. A `Roll` is
+  searched for repeated farms after every change, so pushing 200,000 farms onto one takes many minutes.
 
 ## What's proved
+
+The compiler proves the rules below for every input, so they don't depend on which cases the tests try.
+They cover the arithmetic from a policy and its readings to a statement or a register. Reading and
+writing files is [only tested](#whats-only-tested). These two commands check it all:
+
+    stet prove --thorough
+    stet test --thorough --scripts
 
 For any valid policy, readings and area, `settle` ends without a panic or an overflow, and all of
 this is true of its statement:
@@ -276,24 +368,41 @@ The proofs rely on those checks.
 
 ## What's only tested
 
-- Which downpours are cited when several choices pay the same, and that missing and backup dates are
-  listed once each, in order. Whole statements are compared with a separate slow model, on generated
-  policies, scales, readings and areas. Their phases last up to 10 days.
-- Reading CSV and JSON, and which inputs are accepted or refused. On generated policies, each term
-  is tried at, and just beyond, the most that the driest or wettest season reaches. In generated rolls
-  and readings, each line must be read as it would be alone.
-- Writing the statement, with its top-up line, its last line, its count of missing days and the
-  JSON's `provisional`. On generated seasons, the text is read back for each payment and its days, and
-  the command's text and JSON are compared with the library's statement. The days on its "Backup
-  gauge" lines are compared with the readings.
-- Reading back a saved statement, with or without `provisional`, `top_up`, `farm_minimum` and
-  `sowing.backup`, and that it keeps its assured amount.
-- Reading a roll, matching names, and sorting rows into stations, with their faults. On generated
-  files, each station is compared with a file of its own rows. Spellings of names, and the headers of
-  joined files, are generated too.
-- Which held stations are reported and why, the total, `--farm`, and writing the register so that it
-  reads back as the next roll.
-- That another project can add the library and call it, and gets 200,000 farms' statements within
-  10 seconds.
-- The command's exit codes, and that the built program settles a season with every number at its
-  limit, and a roll of 200,000 farms around 1,000 stations.
+- Whole statements are compared with a separate slow model, on generated policies, scales, readings and
+  areas, with phases of up to 10 days. That tests which downpours are cited when several choices pay the
+  same, and that missing and backup dates are listed once each, in order.
+- Tests cover reading CSV and JSON, and which inputs are accepted or refused. On generated policies,
+  each term is tried at, and just beyond, the most that the driest or wettest season reaches. In
+  generated rolls and readings, each line must be read as it would be alone.
+- Matching names and sorting rows into stations, with their faults, are tested on generated files, where
+  each station is compared with a file of its own rows. Spellings of names, and the headers of joined
+  files, are generated too.
+- A statement's text is tested on generated seasons. It's read back for each payment and its days, its
+  top-up, its last line and its count of missing days, and its "Backup gauge" lines are compared with
+  the readings. The command's text and JSON, with `provisional`, are compared with the library's
+  statement.
+- Saved statements are read back, with and without `provisional`, `top_up`, `farm_minimum` and
+  `sowing.backup`. Tests also check that they keep their assured amounts.
+- Tests cover which held stations are reported and why, the total, `--farm`, and writing the register
+  so that it reads back as the next roll.
+- A script adds the library to another project and calls it. Another gets 200,000 farms' statements
+  that way within 10 seconds.
+- The command's exit codes are tested. The built program is run on the examples above, on a season with
+  every number at its limit, and on a roll of 200,000 farms around 1,000 stations.
+
+## Where the code is
+
+| Files in src/ | What they do |
+|-|-|
+| `season` | It has `settle`, and is the place to start reading. |
+| `gauges`, `sowing`, `phases` | They choose each day's reading, find the sowing date and assess a phase. |
+| `shortfall`, `dry_spells`, `downpours`, `events`, `scales` | They price the three covers. |
+| `farm_amounts`, `units` | They apply a farm's area and minimum, and define the quantities. |
+| `statements`, `saved_statement`, `statement_text` | They define a statement, its JSON and its text. |
+| `register`, `register_text` | They settle a roll, and write its register. |
+| `policy`, `gauge_csv`, `roll`, `sheet`, `names` | They read the files, and match names. |
+| `main` | It's the command. |
+| `proofs/` | It has the proofs that compare several calls, and the lemmas that they need. |
+
+Tests are in the .tests files beside them, and the scripts in test/ try the library and the built
+program from outside.
