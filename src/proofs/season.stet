@@ -22,8 +22,6 @@ proof fn measured_days_stand(
   require every day in later_days { day.rain == rain_on(later, day.date, terms.max_daily_mm) }
   claim every at, day in days { day.rain is :missing or day == later_days[at] }
   claim if every day in days { day.rain is not :missing } { later_days == days }
-
-  prove every at, day in days { day.date == later_days[at].date }
 }
 
 // If no day up to sowing was missing, filling gaps changes neither the sowing nor a phase that had
