@@ -68,7 +68,8 @@ pub fn Sheet.line(self) -> Size { @reader.line }
 
 // Whether any cell of the current row reads as this column's name.
 pub fn Sheet.has_title(self, column: Column) -> Bool {
-  @cells().any(cell => is_title(cell, column.title()))
+  title = column.title()
+  @cells().any(cell => is_title(cell, title))
 }
 
 // Whether the current row has this column's name just where the header does.
@@ -76,8 +77,10 @@ pub fn Sheet.repeats_title(self, column: Column) -> Bool {
   @cells().get(@position_of(column)) is some(cell) and is_title(cell, column.title())
 }
 
-fn is_title(cell: Str, name: Str) -> Bool {
-  unicode.trim_where(cell, c => c.is_space() or c == '\u{feff}').equals_no_case_ascii(name)
+// This is asked of every cell in a large file, and most are too short to be worth trimming.
+fn is_title(cell: Str, title: Str) -> Bool {
+  if cell.size < title.size { return false }
+  unicode.trim_where(cell, c => c.is_space() or c == '\u{feff}').equals_no_case_ascii(title)
 }
 
 // The current row, just as it was written.
